@@ -1,0 +1,37 @@
+import server/scenarios { Reply, TestClient, anonymous, as_user }
+import ./main { with_server }
+
+with scenarios
+
+pub fn password_of(name: Str) -> Text { "{name}-password" }
+
+pub fn sign_up(name: Str) -> TestClient {
+  as_user(name)
+    .with_login(anonymous().post("/join", "name={name}&password={password_of(name)}", :form))
+}
+
+fn try_login(name: Str, password: Str) -> Reply {
+  anonymous().post("/login", "name={name}&password={password}", :form)
+}
+
+test "logging in takes the password, and logging out ends only that session" {
+  with_server(() => {
+    first = sign_up("ann")
+    expect try_login("ann", "a-wrong-password").status() == 401
+    second = as_user("ann").with_login(try_login("ann", password_of("ann")))
+    expect first.post("/logout", "").status() == 204
+    expect first.post("/logout", "").status() == 401
+    expect second.post("/logout", "").status() == 204
+  })
+}
+
+test "a new password ends the old one and its sessions" {
+  with_server(() => {
+    ann = sign_up("ann")
+    form = "password={password_of("ann")}&new_password=a-better-password"
+    expect ann.post("/password", form, :form).status() == 200
+    expect ann.post("/logout", "").status() == 401
+    expect try_login("ann", password_of("ann")).status() == 401
+    expect try_login("ann", "a-better-password").status() == 200
+  })
+}
