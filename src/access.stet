@@ -1,19 +1,64 @@
 // Who is calling, and which rows they may reach. A statement takes each table from this module, and
 // the library adds the team's condition, so a handler can't forget it.
 
-import sql
+import error
+import json { Json }
+import sql { Row }
 import server/auth
 import server/db { Tx }
 import server/http { SignedIn }
 import server/members_sql
 import server/owned
 import server/row_ids
-import server/tables
+import server/tables { Admits, OfTenant }
+import server/verbs
 import ./database
 
 pub fn sign_in(request: http.SignInRequest) -> auth.SignIn<Text> {
   members_sql.identify_caller(request, database.accounts)
 }
+
+// ## Callers
+// Each is admitted to the team in the path. Anyone outside it gets 404, as if it didn't exist.
+
+// From the least trusted to the most.
+pub type Role = engineer | owner
+pub Role is Json
+pub Role is Row
+
+data Membership is Row { role: Role }
+type Seats = tables.Seats<Membership>
+
+data InTeam { team: Text }
+
+fn admit_as(edit tx: Tx, by: SignedIn<Text>, team_id: Str, roles: [Role]) -> owned.Tenant {
+  (team, membership) = Seats.admit_in(edit tx, by.owner(), team_id)
+  if not roles.has(membership.role) { fail error.forbidden() }
+  team
+}
+
+// A person in the team, which includes its owners.
+pub check Engineer { team: owned.Tenant }
+
+pub Engineer is verbs.Caller<Text> {
+  checks = ["in the team", "engineer"]
+
+  fn admit(take by: SignedIn<Text>, given: InTeam, edit tx: Tx) -> Engineer {
+    Engineer { team: admit_as(edit tx, by, given.team, [:engineer, :owner]) }
+  }
+}
+
+pub check Owner { team: owned.Tenant }
+
+pub Owner is verbs.Caller<Text> {
+  checks = ["in the team", "engineer", "owner"]
+
+  fn admit(take by: SignedIn<Text>, given: InTeam, edit tx: Tx) -> Owner {
+    Owner { team: admit_as(edit tx, by, given.team, [:owner]) }
+  }
+}
+
+// ## Teams and their people
 
 pub type Teams {}
 
@@ -28,5 +73,26 @@ pub Teams is row_ids.Table {
 
 // Makes the caller the owner of a new team, and returns the place for that team's own row.
 pub fn found_team(edit tx: Tx, founder: SignedIn<Text>) -> sql.Writable<Teams> {
-  Teams.writable(owned.create_tenant(edit tx, founder.owner(), "owner"))
+  Teams.writable(owned.create_tenant(edit tx, founder.owner(), Role.owner.name))
+}
+
+pub fn teams_of(person: SignedIn<Text>) -> sql.Rows<Teams> {
+  Teams.readable_in(Seats.tenants_of(person.owner()))
+}
+
+pub data Person is Json, Row { id: Text, name: Text, role: Role }
+
+pub fn Engineer.people(self) -> sql.Rows<Person> {
+  """
+    select account.id, account.name, st_seat.role
+    from {Seats.readable(@team)} join {members_sql.member_names()} account on account.id = st_seat.who
+    """
+}
+
+pub fn Owner.seats(self) -> sql.Writable<Seats> { Seats.writable(@team) }
+
+pub fn check_is_person(edit tx: Tx, id: Str) {
+  _ = error.found(
+    tx.one<Text>("select id from {members_sql.member_names()} account where id = {id}")
+  )
 }

@@ -10,6 +10,8 @@ pub fn sign_up(name: Str) -> TestClient {
     .with_login(anonymous().post("/join", "name={name}&password={password_of(name)}", :form))
 }
 
+pub fn account_id(name: Str) -> Text { try_login(name, password_of(name)).text_at("id") }
+
 fn try_login(name: Str, password: Str) -> Reply {
   anonymous().post("/login", "name={name}&password={password}", :form)
 }

@@ -1,14 +1,22 @@
-// Teams, which own everything in the archive.
+// Teams, which own everything in the archive, and the people in them.
+import error
 import json { Json }
 import sql { Row }
-import server/db { Tx }
+import server/db { Page, Tx }
 import server/http { Created, SignedIn }
+import server/owned
 import server/row
 import server/row_ids { Id }
 import server/verbs { Verbs }
-import ./access { Teams }
+import ./access { Engineer, Owner, Person, Role, Teams }
 
-pub fn add_routes(edit router: http.Router<Text>) { router.change("POST /teams", add_team) }
+pub fn add_routes(edit router: http.Router<Text>) {
+  router.change("POST /teams", add_team)
+  router.read("GET /teams", list_teams)
+  router.query("GET /teams/:team/people", list_people)
+  router.change("PUT /teams/:team/people/:id", set_role)
+  router.change("DELETE /teams/:team/people/:id", remove_person)
+}
 
 type TeamName = Text where 1 <= it.char_count() <= 100
 
@@ -21,4 +29,38 @@ fn add_team(founder: SignedIn<Text>, edit tx: Tx, new: NewTeam) -> Created<Team>
   Created(
     row.required(tx.execute_one<Team>("insert into {teams} (name) values ({new.name}) returning *"))
   )
+}
+
+fn list_teams(person: SignedIn<Text>, paging: owned.Wanted<100>) -> Page<Team> {
+  db.page<Team>(access.teams_of(person), "name, id", paging.page())
+}
+
+fn list_people(engineer: Engineer, edit tx: Tx, paging: owned.Wanted<100>) -> Page<Person> {
+  tx.page<Person>(engineer.people(), "name", paging.page())
+}
+
+data NewRole is Json { role: Role }
+
+// Adds the person to the team if they aren't in it yet. They give the owner their account's id,
+// since anyone could have signed up under their name.
+fn set_role(owner: Owner, edit tx: Tx, id: Str, new: NewRole) {
+  access.check_is_person(edit tx, id)
+  tx.execute("""
+    insert into {owner.seats()} (who, role) values ({id}, {new.role})
+    on conflict (tenant, who) do update set role = excluded.role
+    """)
+  check_has_owner(owner, edit tx)
+}
+
+fn remove_person(owner: Owner, edit tx: Tx, id: Str) {
+  access.check_is_person(edit tx, id)
+  tx.must_change("delete from {owner.seats()} where who = {id}")
+  check_has_owner(owner, edit tx)
+}
+
+// The team is locked, so two owners who leave at once can't each count on the other.
+fn check_has_owner(owner: Owner, edit tx: Tx) {
+  if tx.one<Text>("select who from {owner.seats()} where role = {Role.owner} limit 1") is none {
+    fail error.conflict("A team needs at least one owner.", code: "last_owner")
+  }
 }

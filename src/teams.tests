@@ -1,8 +1,26 @@
-import server/scenarios { anonymous }
-import ./accounts { sign_up }
+import tasks
+import server/scenarios { TestClient, anonymous }
+import ./accounts { account_id, sign_up }
 import ./main { with_server }
 
 with scenarios
+
+pub data TestTeam { path: Text, owner: TestClient }
+
+// Signs up someone who has this name, and has them start a team.
+pub fn start_team(name: Str) -> TestTeam {
+  owner = sign_up(name)
+  id = owner.post("/teams", "\{\"name\":\"{name}'s team\"}").text_at("id")
+  TestTeam { path: "/teams/{id}", owner }
+}
+
+pub fn TestTeam.path_of(self, name: Str) -> Text { "{@path}/people/{account_id(name)}" }
+
+pub fn TestTeam.add_person(self, name: Str, role: Role) -> TestClient {
+  person = sign_up(name)
+  expect @owner.put(@path_of(name), json.encode(NewRole { role })).status() == 204
+  person
+}
 
 test "anyone who has joined can start a team, under any name" {
   with_server(() => {
@@ -11,5 +29,51 @@ test "anyone who has joined can start a team, under any name" {
     (first, second) = (sign_up("ann").post("/teams", body), sign_up("bo").post("/teams", body))
     expect first.status() == 201 and first.text_at("name") == "Payments"
     expect second.text_at("id") != first.text_at("id")
+  })
+}
+
+test "a person sees a team only while they're in it" {
+  with_server(() => {
+    team = start_team("ann")
+    bo = team.add_person("bo", :engineer)
+    expect bo.get("/teams").text_at("items.0.name") == "ann's team"
+    people = json.decode<Page<Person>>(bo.get("{team.path}/people").body).items
+    expect people.map(person => "{person.name} {person.role}") == ["ann owner", "bo engineer"]
+
+    expect team.owner.delete(team.path_of("bo")).status() == 204
+    expect bo.get("/teams").int_at("items.size") == 0
+    expect bo.get("{team.path}/people").status() == 404
+  })
+}
+
+test "only an owner changes who is in the team" {
+  with_server(() => {
+    team = start_team("ann")
+    bo = team.add_person("bo", :engineer)
+    expect bo.put(team.path_of("bo"), `{"role":"owner"}`).status() == 403
+    expect bo.delete(team.path_of("ann")).status() == 403
+    expect sign_up("cy").put(team.path_of("cy"), `{"role":"owner"}`).status() == 404
+    expect team.owner.put("{team.path}/people/nobody", `{"role":"owner"}`).status() == 404
+    expect team.owner.delete(team.path_of("cy")).status() == 404
+  })
+}
+
+test "the last owner can't step down" {
+  with_server(() => {
+    team = start_team("ann")
+    expect team.owner.put(team.path_of("ann"), `{"role":"engineer"}`).status() == 409
+    expect team.owner.delete(team.path_of("ann")).text_at("error") == "last_owner"
+  })
+}
+
+test "when both owners leave at once, one stays" {
+  with_server(() => {
+    team = start_team("ann")
+    owners = [copy team.owner, team.add_person("bo", :owner)]
+    paths = owners.map(owner => team.path_of(owner.name))
+    statuses =
+      simulate(only: [], () => { tasks.map_index(2, i => owners[i].delete(paths[i]).status()) })
+
+    expect statuses.sorted() == [204, 409]
   })
 }
