@@ -4,6 +4,7 @@
 import error
 import json { Json }
 import sql { Row }
+import server/api_keys_sql
 import server/auth
 import server/db { Tx }
 import server/http { SignedIn }
@@ -15,14 +16,16 @@ import server/verbs
 import ./database
 
 pub fn sign_in(request: http.SignInRequest) -> auth.SignIn<Text> {
-  members_sql.identify_caller(request, database.accounts)
+  person = members_sql.identify_caller(request, database.accounts)
+  if person is not :unknown { return person }
+  api_keys_sql.by_api_key(request.bearer(), members_sql.account_of)
 }
 
 // ## Callers
 // Each is admitted to the team in the path. Anyone outside it gets 404, as if it didn't exist.
 
 // From the least trusted to the most.
-pub type Role = engineer | owner
+pub type Role = pipeline | engineer | owner
 pub Role is Json
 pub Role is Row
 
@@ -48,13 +51,14 @@ pub Engineer is verbs.Caller<Text> {
   }
 }
 
-pub check Owner { team: owned.Tenant }
+pub check Owner { pub readonly caller: SignedIn<Text>, pub readonly team: owned.Tenant }
 
 pub Owner is verbs.Caller<Text> {
   checks = ["in the team", "engineer", "owner"]
 
   fn admit(take by: SignedIn<Text>, given: InTeam, edit tx: Tx) -> Owner {
-    Owner { team: admit_as(edit tx, by, given.team, [:owner]) }
+    team = admit_as(edit tx, by, given.team, [:owner])
+    Owner { caller: by, team }
   }
 }
 
@@ -91,6 +95,11 @@ pub fn Engineer.people(self) -> sql.Rows<Person> {
 
 pub fn Owner.seats(self) -> sql.Writable<Seats> { Seats.writable(@team) }
 
+pub fn Owner.pipeline_rights(self) -> api_keys_sql.Rights {
+  api_keys_sql.tenant_key_rights(@team, Role.pipeline.name, Role.all.map(role => role.name))
+}
+
+// A key has a seat in its team too, but no account.
 pub fn check_is_person(edit tx: Tx, id: Str) {
   _ = error.found(
     tx.one<Text>("select id from {members_sql.member_names()} account where id = {id}")

@@ -1,4 +1,5 @@
 // The tables, and how accounts are kept.
+import server/api_keys_sql
 import server/db
 import server/idempotency_sql
 import server/members_sql
@@ -19,5 +20,7 @@ pub Migrations is db.Schema {
     session_sql.create_table,
     owned.create_memberships_table,
     db.step("create_team", "create table team (id text primary key, name text not null)"),
+    api_keys_sql.create_table,
+    api_keys_sql.membership_foreign_key,
   ]
 }

@@ -12,11 +12,13 @@ import server/session_sql
 import ./access
 import ./accounts
 import ./database
+import ./pipeline_keys
 import ./teams
 
 fn add_routes(edit router: http.Router<Text>) {
   accounts.add_routes(edit router)
   teams.add_routes(edit router)
+  pipeline_keys.add_routes(edit router)
   router.health("/healthz", () => true)
 }
 

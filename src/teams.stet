@@ -39,7 +39,9 @@ fn list_people(engineer: Engineer, edit tx: Tx, paging: owned.Wanted<100>) -> Pa
   tx.page<Person>(engineer.people(), "name", paging.page())
 }
 
-data NewRole is Json { role: Role }
+type PersonRole = Role where it != :pipeline, "must be engineer or owner"
+
+data NewRole is Json { role: PersonRole }
 
 // Adds the person to the team if they aren't in it yet. They give the owner their account's id,
 // since anyone could have signed up under their name.

@@ -1,0 +1,47 @@
+// The keys that deployment pipelines sign in with. A key belongs to its team, so it keeps working
+// after the owner who made it has left.
+import json { Json }
+import server/account
+import server/api_keys_sql { Key }
+import server/auth
+import server/db { Page, Tx }
+import server/http { Request, Response }
+import server/members
+import server/members_sql
+import server/owned
+import server/verbs { Verbs }
+import ./access { Owner }
+import ./database { accounts }
+
+pub fn add_routes(edit router: http.Router<Text>) {
+  router.with(members.slow, group => {
+    group.change_after("POST /teams/:team/keys", confirm_password, add_key)
+  })
+
+  router.read("GET /teams/:team/keys", list_keys)
+  router.change("DELETE /teams/:team/keys/:id", revoke_key)
+}
+
+type Label = Text where 1 <= it.char_count() <= 200
+
+data NewKey is Json { label: Label, password: account.Password }
+
+// A key outlasts the session that made it, so a stolen session alone mustn't be able to make one.
+fn confirm_password(owner: Owner, _: http.CallKey, request: Request, new: NewKey) -> Label {
+  members.confirm_caller(request, owner.caller, new.password, accounts)
+  new.label
+}
+
+// Only the key's hash is stored, so this is the one time that it's shown.
+fn add_key(owner: Owner, edit tx: Tx, label: Label) -> Response {
+  token = auth.new_prefixed_token("key_")
+  options = api_keys_sql.Options { sessions: accounts.sessions() }
+  key = api_keys_sql.add(edit tx, owner.caller, label, token, options, owner.pipeline_rights())
+  http.json(201, json.encode(key)).with_token("key", token)
+}
+
+fn list_keys(owner: Owner, paging: owned.Wanted<100>) -> Page<Key> {
+  api_keys_sql.list(owner.team, paging.page(), members_sql.account_of)
+}
+
+fn revoke_key(owner: Owner, edit tx: Tx, id: Str) { api_keys_sql.revoke(edit tx, owner.team, id) }
