@@ -4,6 +4,7 @@
 import error
 import json { Json }
 import sql { Row }
+import uuid
 import server/api_keys_sql
 import server/auth
 import server/db { Tx }
@@ -38,6 +39,17 @@ fn admit_as(edit tx: Tx, by: SignedIn<Text>, team_id: Str, roles: [Role]) -> own
   (team, membership) = Seats.admit_in(edit tx, by.owner(), team_id)
   if not roles.has(membership.role) { fail error.forbidden() }
   team
+}
+
+// One of the team's keys.
+pub check Pipeline { team: owned.Tenant }
+
+pub Pipeline is verbs.Caller<Text> {
+  checks = ["in the team", "pipeline"]
+
+  fn admit(take by: SignedIn<Text>, given: InTeam, edit tx: Tx) -> Pipeline {
+    Pipeline { team: admit_as(edit tx, by, given.team, [:pipeline]) }
+  }
 }
 
 // A person in the team, which includes its owners.
@@ -105,3 +117,19 @@ pub fn check_is_person(edit tx: Tx, id: Str) {
     tx.one<Text>("select id from {members_sql.member_names()} account where id = {id}")
   )
 }
+
+// ## Windows
+
+pub type Windows {}
+
+Windows is tables.OfTenant {
+  name = "metric_window"
+  tenant_column = "team"
+}
+
+pub Windows is row_ids.Table {
+  Key = uuid.Uuid
+  fn column() -> row_ids.Column { Windows.whole().ids_in("id") }
+}
+
+pub fn Pipeline.windows(self) -> sql.Writable<Windows> { Windows.writable(@team) }

@@ -22,5 +22,28 @@ pub Migrations is db.Schema {
     db.step("create_team", "create table team (id text primary key, name text not null)"),
     api_keys_sql.create_table,
     api_keys_sql.membership_foreign_key,
+    // `mix` and `figures` hold JSON. Names sort by their bytes, as filters compare them.
+    db.step(
+      "create_metric_window",
+      """
+        create extension if not exists btree_gist;
+        create table metric_window (
+          id uuid primary key,
+          team text not null references team,
+          service text collate "C" not null,
+          release text collate "C" not null,
+          metric text collate "C" not null,
+          kind text collate "C" not null check (kind in ('baseline', 'canary')),
+          starts_at timestamptz not null,
+          ends_at timestamptz not null,
+          length_seconds bigint not null check (length_seconds > 0),
+          mix text collate "C" not null,
+          figures text not null,
+          constraint window_has_its_length check (extract(epoch from ends_at - starts_at) = length_seconds),
+          constraint windows_never_overlap exclude using gist (
+            team with =, service with =, release with =, metric with =,
+            tstzrange(starts_at, ends_at) with &&))
+        """,
+    ),
   ]
 }

@@ -13,12 +13,14 @@ import ./access
 import ./accounts
 import ./database
 import ./pipeline_keys
+import ./storing
 import ./teams
 
 fn add_routes(edit router: http.Router<Text>) {
   accounts.add_routes(edit router)
   teams.add_routes(edit router)
   pipeline_keys.add_routes(edit router)
+  storing.add_routes(edit router)
   router.health("/healthz", () => true)
 }
 

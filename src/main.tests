@@ -1,11 +1,5 @@
 // Scenes run the real server beside an empty database, on a simulated network and clock.
-import keys { FakeKeys }
 import server/db { Schema }
 import server/test_db
 
-pub fn with_server(scene: fn()) {
-  // The test database accepts any client, so its password is empty.
-  with Keys, KeyChecks = FakeKeys.with_keys([("DATABASE_URL", "".bytes)]) {
-    test_db.run(main, database.Migrations.steps, scene)
-  }
-}
+pub fn with_server(scene: fn()) { test_db.run(main, database.Migrations.steps, scene) }

@@ -1,0 +1,92 @@
+// Pipelines store a release's windows, a batch at a time.
+import error
+import json { AsText, Json }
+import uuid { Uuid }
+import server/db { Tx }
+import server/http { Created }
+import server/row_ids { Id }
+import server/verbs { Verbs }
+import ./access { Pipeline, Windows }
+import ./names { Name }
+import ./traffic { Mix }
+import ./window { Figures, Kind, LengthSeconds, Start, Window }
+
+pub fn add_routes(edit router: http.Router<Text>) {
+  router.with(http.Options { caller_kinds: ["key"], max_body: 2_000_000 }, group => {
+    group.change("POST /teams/:team/windows", store)
+  })
+}
+
+data NewWindow is Json {
+  metric: Name,
+  kind: Kind,
+  starts_at: Start,
+  length_seconds: LengthSeconds,
+  mix: Mix,
+  figures: Figures,
+}
+
+type NewWindows = List<NewWindow> where 1 <= it.size <= 1_000, "must have 1 to 1,000 windows"
+
+data Batch is Json { service: Name, release: Name, windows: NewWindows }
+
+// The ids are in the order of the batch's windows.
+data Stored is Json { ids: List<Id<Windows>> }
+
+fn store(pipeline: Pipeline, edit tx: Tx, batch: Batch) -> Created<Stored> {
+  // A serial id would tell a team how many windows the others have stored.
+  windows = batch.windows.map(new => batch.window(new, uuid.v4(Random.bytes(16))))
+
+  _ = tx.savepoint(nested => nested.insert_all(pipeline.windows(), windows)) catch e {
+    if e.cause is not :duplicate("windows_never_overlap") { fail e }
+    position = first_overlap(pipeline, edit tx, batch, windows)
+    fail error.conflict(
+      "windows[{position}] overlaps another window of its release and metric.",
+      code: "overlap",
+    )
+  }
+
+  Created(Stored { ids: windows.map(each => Id<Windows>(each.id)) })
+}
+
+fn Batch.window(self, new: NewWindow, id: Uuid) -> Window {
+  claim result.ends_at.micros() - result.starts_at.micros() == new.length_seconds * 1_000_000
+  claim result.starts_at == new.starts_at and result.length_seconds == new.length_seconds
+
+  Window {
+    id,
+    service: @service,
+    release: @release,
+    metric: new.metric,
+    kind: new.kind,
+    starts_at: new.starts_at,
+    ends_at: new.starts_at + Duration.from_seconds(new.length_seconds),
+    length_seconds: new.length_seconds,
+    mix: AsText(new.mix),
+    figures: AsText(new.figures),
+  }
+}
+
+// Returns the position of the first window that overlaps a stored one, or an earlier one in its
+// batch. The team is locked, so whatever the constraint found is still there.
+fn first_overlap(pipeline: Pipeline, edit tx: Tx, batch: Batch, windows: [Window]) -> Int {
+  metrics = windows.map(each => copy each.metric)
+  (starts, ends) = (windows.map(each => each.starts_at), windows.map(each => each.ends_at))
+  tx.one<Int>("""
+    with batch as (
+      select metric, tstzrange(starts_at, ends_at) as span, number
+      from unnest({metrics}::text[], {starts}::timestamptz[], {ends}::timestamptz[])
+        with ordinality as given (metric, starts_at, ends_at, number))
+    select sent.number - 1 from batch sent
+    where exists (
+        select 1 from batch earlier
+        where earlier.number < sent.number and earlier.metric = sent.metric and earlier.span && sent.span)
+      or exists (
+        select 1 from {pipeline.windows()}
+        where metric_window.service = {batch.service} and metric_window.release = {batch.release}
+          and metric_window.metric = sent.metric
+          and tstzrange(metric_window.starts_at, metric_window.ends_at) && sent.span)
+    order by sent.number limit 1
+    """)
+    else panic("the constraint found an overlap")
+}

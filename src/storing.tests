@@ -1,0 +1,146 @@
+import tasks
+import time
+import server/scenarios { Reply, TestClient }
+import server/test_db
+import ./accounts { password_of }
+import ./main { with_server }
+import ./pipeline_keys { new_pipeline, request_key, with_key }
+import ./teams { TestTeam, start_team }
+
+with scenarios
+
+// A window for a test to send, which starts `minute` minutes into 2027.
+pub data Sample {
+  minute: Int = 0,
+  minutes: Int = 10,
+  kind: Kind = :baseline,
+  metric: Text = "latency",
+  mix: Text = `{"read":80,"write":20}`,
+  figures: Text = `{"mean":100}`,
+}
+
+fn Sample.json(self) -> Text {
+  start = (time.parse("2027-01-01T00:00:00Z") else panic("that's a time")) + 1m * @minute
+  """
+    \{"metric":"{@metric}","kind":"{@kind}","starts_at":"{start}","length_seconds":{@minutes * 60},
+    "mix":{@mix},"figures":{@figures}}
+    """
+}
+
+fn batch_json(service: Str, release: Str, samples: [Sample]) -> Text {
+  windows = samples.map(sample => sample.json()).join(",")
+  "\{\"service\":\"{service}\",\"release\":\"{release}\",\"windows\":[{windows}]}"
+}
+
+// A team that has a pipeline.
+pub data Archive { team: TestTeam, pipeline: TestClient }
+
+pub fn start_archive(name: Str) -> Archive {
+  team = start_team(name)
+  Archive { pipeline: new_pipeline(team), team }
+}
+
+pub fn Archive.store(self, release: Str, samples: [Sample], service: Str = "checkout") -> Reply {
+  @pipeline.post("{@team.path}/windows", batch_json(service, release, samples))
+}
+
+fn stored_count() -> Int { test_db.rows("select id from metric_window").size }
+
+test "windows of one release and metric may touch, but not overlap" {
+  with_server(() => {
+    archive = start_archive("ann")
+    expect archive.store("v1", [Sample { minute: 10 }]).status() == 201
+    for (minute, minutes) in [(10, 10), (1, 10), (19, 10), (12, 2), (0, 30)] {
+      other = Sample { minute, minutes, kind: :canary, mix: `{"read":100}` }
+      expect archive.store("v1", [other]).text_at("error") == "overlap"
+    }
+
+    expect archive.store("v1", [Sample { minute: 0 }, Sample { minute: 20 }]).int_at("ids.size")
+      == 2
+  })
+}
+
+test "another release, metric, service or team may have a window at the same time" {
+  with_server(() => {
+    archive = start_archive("ann")
+    expect archive.store("v1", [Sample {}, Sample { metric: "errors" }]).status() == 201
+    expect archive.store("v2", [Sample {}]).status() == 201
+    expect archive.store("v1", [Sample {}], service: "search").status() == 201
+    expect start_archive("bo").store("v1", [Sample {}]).status() == 201
+  })
+}
+
+test "a batch that overlaps itself is refused whole, and the reply says where" {
+  with_server(() => {
+    samples = [Sample {}, Sample { minute: 10 }, Sample { minute: 5 }]
+    reply = start_archive("ann").store("v1", samples)
+    expect reply.status() == 409 and reply.text_at("message").starts_with("windows[2] ")
+    expect stored_count() == 0
+  })
+}
+
+test "of several overlapping batches that are sent at once, one is stored" {
+  with_server(() => {
+    archive = start_archive("ann")
+    statuses = simulate(only: [], () => tasks.map_index(3, i => {
+      archive.store("v1", [Sample { minute: 100 * (i + 1) }, Sample { minute: i }]).status()
+    }))
+
+    expect statuses.sorted() == [201, 409, 409] and stored_count() == 2
+  })
+}
+
+test "whatever fails, a batch is stored whole, and a retry doesn't store it again" {
+  set_time_limit(5m)
+  with_server(() => {
+    var archive = start_archive("ann")
+    archive.pipeline = archive.pipeline.with_header("idempotency-key", "run-17")
+    samples = [Sample {}, Sample { minute: 10 }]
+    first = simulate(() => archive.store("v1", samples))
+    expect stored_count() == 2 or (stored_count() == 0 and first.end is not :status(201))
+
+    retry = archive.store("v1", samples)
+    expect retry.status() == 201 and stored_count() == 2
+    if first.end is :status(201) { expect retry.body == first.body }
+  })
+}
+
+test "a window that makes no sense is refused, and the reply names the field" {
+  with_server(() => {
+    archive = start_archive("ann")
+    cases = [
+      ("length_seconds", Sample { minutes: 0 }),
+      ("length_seconds", Sample { minutes: 367 * 1_440 }),
+      ("starts_at", Sample { minute: -58 * 525_600 }),
+      ("starts_at", Sample { minute: 7_000 * 525_600 }),
+      ("metric", Sample { metric: "" }),
+      ("mix", Sample { mix: `{"read":99}` }),
+      ("figures", Sample { figures: `{}` }),
+      ("figures.mean", Sample { figures: `{"mean":1e101}` }),
+      ("figures.mean", Sample { figures: `{"mean":"NaN"}` }),
+    ]
+
+    for (field, sample) in cases {
+      reply = archive.store("v1", [sample])
+      expect reply.status() == 400 and reply.text_at("field") == "windows[0].{field}"
+    }
+
+    expect archive.store("v1", []).status() == 400 and stored_count() == 0
+  })
+}
+
+test "only a live key of the team's stores windows" {
+  with_server(() => {
+    team = start_team("ann")
+    made = request_key(team, team.owner, password_of("ann"))
+    expect Archive { team, pipeline: team.owner }.store("v1", [Sample {}]).status() == 401
+    expect Archive { team, pipeline: start_archive("bo").pipeline }.store("v1", [Sample {}])
+        .status()
+      == 404
+
+    archive = Archive { team, pipeline: with_key(made) }
+    expect archive.store("v1", [Sample {}]).status() == 201
+    expect team.owner.delete("{team.path}/keys/{made.text_at("id")}").status() == 204
+    expect archive.store("v2", [Sample {}]).status() == 401
+  })
+}
