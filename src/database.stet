@@ -45,5 +45,14 @@ pub Migrations is db.Schema {
             tstzrange(starts_at, ends_at) with &&))
         """,
     ),
+    db.step(
+      "index_windows_for_searches",
+      """
+        create index window_by_time on metric_window (team, starts_at, id);
+        create index window_by_service on metric_window (team, service, starts_at, id);
+        create index window_by_release on metric_window (team, release, starts_at, id);
+        create index window_by_metric on metric_window (team, metric, starts_at, id)
+        """,
+    ),
   ]
 }

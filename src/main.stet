@@ -13,6 +13,7 @@ import ./access
 import ./accounts
 import ./database
 import ./pipeline_keys
+import ./searching
 import ./storing
 import ./teams
 
@@ -21,6 +22,7 @@ fn add_routes(edit router: http.Router<Text>) {
   teams.add_routes(edit router)
   pipeline_keys.add_routes(edit router)
   storing.add_routes(edit router)
+  searching.add_routes(edit router)
   router.health("/healthz", () => true)
 }
 

@@ -1,0 +1,107 @@
+import server/scenarios { Reply, kill, start }
+import ./main { with_server }
+import ./storing { Archive, Sample, start_archive }
+
+with scenarios
+
+// Sends a GET as the team's owner, to a path inside the team.
+pub fn get(archive: Archive, path: Str, filter: Str = "", sort: Str = "", more: Str = "") -> Reply {
+  query: Text = "filter={filter.percent_encode()}&sort={sort.percent_encode()}{more}"
+  archive.team.owner.get("{archive.team.path}{path}?{query}")
+}
+
+// Follows the pages, two windows at a time, and describes each window.
+fn found(archive: Archive, filter: Str, sort: Str = "") -> List<Text> {
+  var windows = List<Window>(), after = ""
+  loop {
+    reply = get(archive, "/windows", filter, sort, "&limit=2&after={after}")
+    page = json.decode<Page<Window>>(reply.body)
+    windows.extend(page.items)
+    after = page.next else break
+  }
+
+  expect get(archive, "/windows/count", filter).int_at("count") == windows.size
+  windows.map(each => "{each.release} {each.metric}")
+}
+
+fn filled_archive(name: Str) -> Archive {
+  archive = start_archive(name)
+  _ = archive.store("v1", [Sample { minute: 30 }, Sample { minute: 0, metric: "errors" }])
+  _ = archive.store("v2", [
+    Sample { minute: 40, kind: :canary },
+    Sample { minute: 10, metric: "errors" },
+  ])
+  _ = archive.store("s1", [Sample { minute: 20, mix: `{"read":100}` }], service: "search")
+  archive
+}
+
+test "a window reads back as it was stored, even after a crash" {
+  with_server(() => {
+    archive = start_archive("ann")
+    id = archive.store("v1", [Sample { figures: `{"mean":0.1,"p99":1e21}` }]).text_at("ids.0")
+    kill()
+    start([])
+
+    reply = get(archive, "/windows/{id}")
+    expect reply.text_at("service") == "checkout" and reply.text_at("kind") == "baseline"
+    expect reply.text_at("starts_at") == "2027-01-01T00:00:00.000Z"
+    expect reply.text_at("ends_at") == "2027-01-01T00:10:00.000Z"
+    expect reply.int_at("length_seconds") == 600
+    expect reply.json_at("mix") == `{"read":80.00,"write":20.00}`
+    expect json.decode<Map<Text, F64>>(reply.json_at("figures"))
+      == Map.of_pairs([("mean", 0.1), ("p99", 1e21)])
+    expect get(archive, "/windows").json_at("items.0") == reply.body
+  })
+}
+
+test "windows are filtered by service, release, metric and time" {
+  with_server(() => {
+    archive = filled_archive("ann")
+    expect found(archive, `service = "search"`) == ["s1 latency"]
+    expect found(archive, `release in ("v2", "v3")`) == ["v2 errors", "v2 latency"]
+    expect found(archive, `metric = "latency" and kind != "canary"`) == ["s1 latency", "v1 latency"]
+    expect found(archive, "starts_at >= 2027-01-01T00:10:00Z and ends_at <= 2027-01-01T00:30:00Z")
+      == ["v2 errors", "s1 latency"]
+    expect found(archive, `mix = '{"read":100.00}'`) == ["s1 latency"]
+    expect found(archive, "starts_at < 2027-01-01").is_empty()
+  })
+}
+
+test "windows are sorted by time, or by the fields that are asked for" {
+  with_server(() => {
+    archive = filled_archive("ann")
+    by_time = found(archive, "")
+    expect by_time == ["v1 errors", "v2 errors", "s1 latency", "v1 latency", "v2 latency"]
+    expect found(archive, "", "-starts_at") == by_time.reversed()
+    expect found(archive, "", "-service,metric,-release")
+      == ["s1 latency", "v2 errors", "v1 errors", "v2 latency", "v1 latency"]
+
+    // Pages that end in the middle of a tie lose and repeat nothing.
+    expect found(archive, "", "service").sorted() == by_time.sorted()
+  })
+}
+
+test "a search that makes no sense is refused" {
+  with_server(() => {
+    archive = filled_archive("ann")
+    for filter in ["service =", `team != ""`, "starts_at = 5", `service.any()`, "service = $me"] {
+      expect get(archive, "/windows", filter).status() == 400
+    }
+
+    expect get(archive, "/windows", sort: "team").status() == 400
+    expect get(archive, "/windows", more: "&after=nonsense").status() == 400
+  })
+}
+
+test "no filter reaches another team's windows" {
+  with_server(() => {
+    (ours, theirs) = (start_archive("ann"), filled_archive("bo"))
+    _ = ours.store("ours", [Sample {}])
+    id = get(theirs, "/windows").text_at("items.0.id")
+    expect found(ours, `true or service = "search"`) == ["ours latency"]
+    expect found(ours, "id = \"{id}\"").is_empty()
+    expect get(ours, "/windows/{id}").status() == 404
+    expect ours.team.owner.get("{theirs.team.path}/windows").status() == 404
+    expect ours.pipeline.get("{ours.team.path}/windows").status() == 401
+  })
+}
