@@ -54,5 +54,14 @@ pub Migrations is db.Schema {
         create index window_by_metric on metric_window (team, metric, starts_at, id)
         """,
     ),
+    // A whole mix can be too long for an index.
+    db.step(
+      "index_baselines",
+      """
+        create index baselines_by_end
+        on metric_window (team, service, metric, length_seconds, md5(mix), ends_at, release)
+        where kind = 'baseline'
+        """,
+    ),
   ]
 }

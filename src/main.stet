@@ -11,6 +11,7 @@ import server/session
 import server/session_sql
 import ./access
 import ./accounts
+import ./comparing
 import ./database
 import ./pipeline_keys
 import ./searching
@@ -23,6 +24,7 @@ fn add_routes(edit router: http.Router<Text>) {
   pipeline_keys.add_routes(edit router)
   storing.add_routes(edit router)
   searching.add_routes(edit router)
+  comparing.add_routes(edit router)
   router.health("/healthz", () => true)
 }
 

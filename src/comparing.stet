@@ -1,0 +1,60 @@
+// Engineers compare canary windows with their baselines. A pair is never stored, so it can't go
+// stale when a nearer baseline arrives late.
+import error
+import filters
+import uuid { Uuid }
+import server/db { Page, Tx }
+import server/http
+import server/verbs { Verbs }
+import ./access { Engineer }
+import ./pairing { Comparison }
+import ./searching { Paging, Search }
+import ./window { Kind, Window }
+
+pub fn add_routes(edit router: http.Router<Text>) {
+  router.query("GET /teams/:team/comparisons", list_comparisons)
+  router.query("GET /teams/:team/windows/:id/comparison", show_comparison)
+}
+
+// The search picks the canaries. It has no say in their baselines.
+fn list_comparisons(
+  engineer: Engineer,
+  edit tx: Tx,
+  search: Search,
+  paging: Paging,
+) -> Page<Comparison> {
+  is_canary = filters.compare("kind", :equal, :text(Kind.canary.name))
+  page = search.query(engineer, is_canary).page_in<Window>(edit tx, paging.page())
+  candidates = nearest_baselines(engineer, edit tx, page.items.map(canary => canary.id))
+  Page { items: page.items.map(canary => pairing.compare(canary, candidates)), next: page.next }
+}
+
+fn show_comparison(engineer: Engineer, edit tx: Tx, id: Uuid) -> Comparison {
+  canary = error.found(tx.find<Window>(engineer.windows(), id))
+  if canary.kind != :canary {
+    fail error.new(404, "Only a canary window has a comparison.", code: "not_a_canary")
+  }
+
+  pairing.compare(canary, nearest_baselines(engineer, edit tx, [id]))
+}
+
+// Returns each canary's nearest baseline, in no order. `pairing.compare` applies the rule again, so
+// a slip here could miss a baseline but couldn't pair a canary with one that doesn't suit it. The
+// hashes are compared so that the index baselines_by_end is used.
+fn nearest_baselines(engineer: Engineer, edit tx: Tx, canary_ids: [Uuid]) -> List<Window> {
+  tx.all<Window>("""
+    select distinct on (nearest.id) nearest.*
+    from (select * from {engineer.windows()} where metric_window.id = any({canary_ids}::uuid[])) canary
+    cross join lateral (
+      select * from {engineer.windows()}
+      where metric_window.kind = 'baseline'
+        and metric_window.service = canary.service
+        and metric_window.metric = canary.metric
+        and metric_window.release <> canary.release
+        and metric_window.length_seconds = canary.length_seconds
+        and md5(metric_window.mix) = md5(canary.mix) and metric_window.mix = canary.mix
+        and metric_window.ends_at <= canary.starts_at
+      order by metric_window.ends_at desc, metric_window.release desc
+      limit 1) nearest
+    """)
+}
