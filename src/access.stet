@@ -134,3 +134,4 @@ pub Windows is row_ids.Table {
 
 pub fn Pipeline.windows(self) -> sql.Writable<Windows> { Windows.writable(@team) }
 pub fn Engineer.windows(self) -> sql.Rows<Windows> { Windows.readable(@team) }
+pub fn Owner.windows(self) -> sql.Writable<Windows> { Windows.writable(@team) }

@@ -1,4 +1,4 @@
-// Pipelines store a release's windows, a batch at a time.
+// Pipelines store a release's windows, a batch at a time, and owners delete any that are wrong.
 import error
 import json { AsText, Json }
 import uuid { Uuid }
@@ -6,7 +6,7 @@ import server/db { Tx }
 import server/http { Created }
 import server/row_ids { Id }
 import server/verbs { Verbs }
-import ./access { Pipeline, Windows }
+import ./access { Owner, Pipeline, Windows }
 import ./names { Name }
 import ./traffic { Mix }
 import ./window { Figures, Kind, LengthSeconds, Start, Window }
@@ -15,6 +15,8 @@ pub fn add_routes(edit router: http.Router<Text>) {
   router.with(http.Options { caller_kinds: ["key"], max_body: 2_000_000 }, group => {
     group.change("POST /teams/:team/windows", store)
   })
+
+  router.change("DELETE /teams/:team/windows/:id", delete_window)
 }
 
 data NewWindow is Json {
@@ -47,6 +49,11 @@ fn store(pipeline: Pipeline, edit tx: Tx, batch: Batch) -> Created<Stored> {
   }
 
   Created(Stored { ids: windows.map(each => Id<Windows>(each.id)) })
+}
+
+// Without this, a wrong window would keep the right one out for good.
+fn delete_window(owner: Owner, edit tx: Tx, id: Uuid) {
+  tx.must_change("delete from {owner.windows()} where id = {id}")
 }
 
 fn Batch.window(self, new: NewWindow, id: Uuid) -> Window {

@@ -144,3 +144,18 @@ test "only a live key of the team's stores windows" {
     expect archive.store("v2", [Sample {}]).status() == 401
   })
 }
+
+test "only the team's owner deletes a window, which frees its time" {
+  with_server(() => {
+    (archive, stranger) = (start_archive("ann"), start_team("cy"))
+    id = archive.store("v1", [Sample {}]).text_at("ids.0")
+    path: Text = "{archive.team.path}/windows/{id}"
+    expect archive.team.add_person("bo", :engineer).delete(path).status() == 403
+    expect archive.pipeline.delete(path).status() == 401
+    expect stranger.owner.delete("{stranger.path}/windows/{id}").status() == 404
+
+    expect archive.team.owner.delete(path).status() == 204
+    expect archive.team.owner.delete(path).status() == 404
+    expect archive.store("v1", [Sample {}]).status() == 201
+  })
+}
