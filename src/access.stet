@@ -96,6 +96,9 @@ pub fn teams_of(person: SignedIn<Text>) -> sql.Rows<Teams> {
   Teams.readable_in(Seats.tenants_of(person.owner()))
 }
 
+pub fn Pipeline.team_row(self) -> sql.Writable<Teams> { Teams.writable(@team) }
+pub fn Owner.team_row(self) -> sql.Writable<Teams> { Teams.writable(@team) }
+
 pub data Person is Json, Row { id: Text, name: Text, role: Role }
 
 pub fn Engineer.people(self) -> sql.Rows<Person> {

@@ -63,5 +63,12 @@ pub Migrations is db.Schema {
         where kind = 'baseline'
         """,
     ),
+    db.step(
+      "count_windows",
+      """
+        alter table team add column window_count bigint not null default 0 check (window_count >= 0);
+        update team set window_count = (select count(*) from metric_window where metric_window.team = team.id)
+        """,
+    ),
   ]
 }

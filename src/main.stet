@@ -14,6 +14,7 @@ import ./accounts
 import ./comparing
 import ./database
 import ./pipeline_keys
+import ./quota
 import ./searching
 import ./storing
 import ./teams
@@ -34,6 +35,7 @@ fn main() {
   session.bearer_only()
   host = settings.host("HOST") else "127.0.0.1"
   port = settings.port("PORT") else 8080
+  window_quota = quota.from_settings()
   http_config = http.Config { max_body: 65_536 }
 
   // Check the settings first, since a migration can't be undone.
@@ -45,7 +47,9 @@ fn main() {
   opened.migrate<database.Migrations>()
 
   cores.each(config.core_count(port), _ => {
-    with Db = opened, session.Sessions = session_sql.in_db() {
+    with Db = opened,
+        session.Sessions = session_sql.in_db(),
+        settings.Given = settings.give(window_quota) {
       http.serve(host, port, http_config, access.sign_in, http.coded_errors, add_routes)
     }
   })

@@ -2,4 +2,8 @@
 import server/db { Schema }
 import server/test_db
 
-pub fn with_server(scene: fn()) { test_db.run(main, database.Migrations.steps, scene) }
+pub fn with_server(scene: fn()) { with_settings([], scene) }
+
+pub fn with_settings(variables: [Str], scene: fn()) {
+  test_db.run(main, database.Migrations.steps, settings: variables, scene)
+}

@@ -8,6 +8,7 @@ import server/row_ids { Id }
 import server/verbs { Verbs }
 import ./access { Owner, Pipeline, Windows }
 import ./names { Name }
+import ./quota
 import ./traffic { Mix }
 import ./window { Figures, Kind, LengthSeconds, Start, Window }
 
@@ -48,12 +49,14 @@ fn store(pipeline: Pipeline, edit tx: Tx, batch: Batch) -> Created<Stored> {
     )
   }
 
+  quota.spend(edit tx, pipeline.team_row(), windows.size)
   Created(Stored { ids: windows.map(each => Id<Windows>(each.id)) })
 }
 
 // Without this, a wrong window would keep the right one out for good.
 fn delete_window(owner: Owner, edit tx: Tx, id: Uuid) {
   tx.must_change("delete from {owner.windows()} where id = {id}")
+  quota.refund_one(edit tx, owner.team_row())
 }
 
 fn Batch.window(self, new: NewWindow, id: Uuid) -> Window {
