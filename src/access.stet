@@ -3,6 +3,7 @@
 
 import error
 import json { Json }
+import sha256
 import sql { Row }
 import uuid
 import server/api_keys_sql
@@ -29,6 +30,8 @@ pub fn sign_in(request: http.SignInRequest) -> auth.SignIn<Text> {
 pub type Role = pipeline | engineer | owner
 pub Role is Json
 pub Role is Row
+
+pub type PersonRole = Role where it != :pipeline, "must be engineer or owner"
 
 data Membership is Row { role: Role }
 type Seats = tables.Seats<Membership>
@@ -108,17 +111,41 @@ pub fn Engineer.people(self) -> sql.Rows<Person> {
     """
 }
 
-pub fn Owner.seats(self) -> sql.Writable<Seats> { Seats.writable(@team) }
+// Keys have seats in the team too, which this leaves out.
+pub fn Owner.seats(self) -> sql.Writable<Seats> {
+  Seats.writable(@team).where("role <> {Role.pipeline}")
+}
 
 pub fn Owner.pipeline_rights(self) -> api_keys_sql.Rights {
   api_keys_sql.tenant_key_rights(@team, Role.pipeline.name, Role.all.map(role => role.name))
 }
 
-// A key has a seat in its team too, but no account.
-pub fn check_is_person(edit tx: Tx, id: Str) {
-  _ = error.found(
-    tx.one<Text>("select id from {members_sql.member_names()} account where id = {id}")
-  )
+// ## Invitations
+
+pub type Invitations {}
+
+Invitations is tables.OfTenant {
+  name = "invitation"
+  tenant_column = "team"
+}
+
+pub fn Owner.invitations(self) -> sql.Writable<Invitations> { Invitations.writable(@team) }
+
+// Spends the invitation that has this code, and gives the caller its role in its team.
+pub fn join_team(edit tx: Tx, person: SignedIn<Text>, code: Str) -> row_ids.Id<Teams> {
+  hash = sha256.sha256(code)
+  team = error.found(owned.owner_by_row_in(edit tx, Invitations.whole(), "code_hash", hash))
+  tx.lock(team)
+  role = error.found(tx.execute_one<Role>("""
+    delete from {Invitations.writable(team)} where code_hash = {hash} and expires_at > now()
+    returning role
+    """))
+  _ = tx.execute_one<Role>("""
+    insert into {Seats.writable(team)} (who, role) values ({person.id}, {role})
+    on conflict (tenant, who) do nothing returning role
+    """)
+    else fail error.conflict("You're already in that team.", code: "already_in_team")
+  row_ids.Id<Teams>(copy team.id)
 }
 
 // ## Windows

@@ -70,5 +70,16 @@ pub Migrations is db.Schema {
         update team set window_count = (select count(*) from metric_window where metric_window.team = team.id)
         """,
     ),
+    db.step(
+      "create_invitation",
+      """
+        create table invitation (
+          code_hash bytea primary key,
+          team text not null references team,
+          role text not null,
+          expires_at timestamptz not null);
+        create index invitation_by_team on invitation (team, expires_at)
+        """,
+    ),
   ]
 }

@@ -13,6 +13,7 @@ import ./access
 import ./accounts
 import ./comparing
 import ./database
+import ./invitations
 import ./pipeline_keys
 import ./quota
 import ./searching
@@ -22,6 +23,7 @@ import ./teams
 fn add_routes(edit router: http.Router<Text>) {
   accounts.add_routes(edit router)
   teams.add_routes(edit router)
+  invitations.add_routes(edit router)
   pipeline_keys.add_routes(edit router)
   storing.add_routes(edit router)
   searching.add_routes(edit router)

@@ -8,7 +8,8 @@ import server/owned
 import server/row
 import server/row_ids { Id }
 import server/verbs { Verbs }
-import ./access { Engineer, Owner, Person, Role, Teams }
+import ./access { Engineer, Owner, Person, PersonRole, Role, Teams }
+import ./invitations
 
 pub fn add_routes(edit router: http.Router<Text>) {
   router.change("POST /teams", add_team)
@@ -39,24 +40,17 @@ fn list_people(engineer: Engineer, edit tx: Tx, paging: owned.Wanted<100>) -> Pa
   tx.page<Person>(engineer.people(), "name", paging.page())
 }
 
-type PersonRole = Role where it != :pipeline, "must be engineer or owner"
-
 data NewRole is Json { role: PersonRole }
 
-// Adds the person to the team if they aren't in it yet. They give the owner their account's id,
-// since anyone could have signed up under their name.
 fn set_role(owner: Owner, edit tx: Tx, id: Str, new: NewRole) {
-  access.check_is_person(edit tx, id)
-  tx.execute("""
-    insert into {owner.seats()} (who, role) values ({id}, {new.role})
-    on conflict (tenant, who) do update set role = excluded.role
-    """)
+  tx.must_change("update {owner.seats()} set role = {new.role} where who = {id}")
+  invitations.cancel_all(owner, edit tx)
   check_has_owner(owner, edit tx)
 }
 
 fn remove_person(owner: Owner, edit tx: Tx, id: Str) {
-  access.check_is_person(edit tx, id)
   tx.must_change("delete from {owner.seats()} where who = {id}")
+  invitations.cancel_all(owner, edit tx)
   check_has_owner(owner, edit tx)
 }
 

@@ -1,6 +1,7 @@
 import tasks
 import server/scenarios { TestClient, anonymous }
 import ./accounts { account_id, sign_up }
+import ./invitations { new_code, use_code }
 import ./main { with_server }
 
 with scenarios
@@ -18,7 +19,7 @@ pub fn TestTeam.path_of(self, name: Str) -> Text { "{@path}/people/{account_id(n
 
 pub fn TestTeam.add_person(self, name: Str, role: Role) -> TestClient {
   person = sign_up(name)
-  expect @owner.put(@path_of(name), json.encode(NewRole { role })).status() == 204
+  expect use_code(person, new_code(self, role)).status() == 200
   person
 }
 
@@ -54,7 +55,12 @@ test "only an owner changes who is in the team" {
     expect bo.delete(team.path_of("ann")).status() == 403
     expect sign_up("cy").put(team.path_of("cy"), `{"role":"owner"}`).status() == 404
     expect team.owner.put("{team.path}/people/nobody", `{"role":"owner"}`).status() == 404
+    expect team.owner.put(team.path_of("cy"), `{"role":"owner"}`).status() == 404
     expect team.owner.delete(team.path_of("cy")).status() == 404
+
+    expect bo.post("{team.path}/invitations", `{"role":"owner"}`).status() == 403
+    expect team.owner.put(team.path_of("bo"), `{"role":"owner"}`).status() == 204
+    expect bo.delete(team.path_of("ann")).status() == 204
   })
 }
 
