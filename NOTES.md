@@ -12,3 +12,20 @@
 4. Two windows of one release and metric never overlap, even if pipelines store them at the same moment.
 5. Nobody outside my team sees or changes its windows, and my searches, counts and pages come out as if other teams' services didn't exist.
 6. Windows that my pipeline was told are stored stay stored, once each. If it was refused, none of that batch is stored.
+
+## Other rules
+- A window includes its start and not its end, so two may touch. An overlap gets 409 `overlap`, whatever the windows' kinds or mixes, and so does the same window sent again without an idempotency key.
+- A window starts in the years 1970 to 8999, to the microsecond, and lasts from a second to 366 days. It may be in the future.
+- A mix has up to 100 classes, whose percentages have up to two decimal places and add up to exactly 100. Mixes match only if every share is equal. Their order doesn't matter, and a class at 0 counts as absent.
+- A window has 1 to 100 named figures, each between -1e100 and 1e100. A batch's body may be up to 2 MB.
+- `percent` is the change as a share of the baseline's size, ignoring its sign. It's null if the baseline is zero, or so near it that the result overflows.
+- Pairs are worked out on each read, so storing a nearer baseline or deleting one changes them. A baseline may be of any age, and may serve several canaries. A search's filter picks canaries, and never limits their baselines.
+- Asking for the comparison of a baseline window gets 404 `not_a_canary`.
+- A service or a release exists by having windows. Its name belongs to the team, so two teams may each have a "checkout".
+- Names in a window have 1 to 200 bytes, with no control characters and no space at either end. They're matched exactly and sorted by bytes, so v10 comes before v9.
+- Anyone who can reach the server may join and start teams. Someone outside a team gets 404 from its routes, and someone whose role is too low gets 403.
+- A pipeline's key only stores windows, and a person's session never does. Either gets 401 on the other's routes.
+- A key is shown once, and making one takes the owner's password. It works until it's revoked, even if that owner leaves.
+- An invitation works once, for whoever has its code, within a week. Removing anyone or setting their role cancels the team's open invitations.
+- A team always has an owner, so the last one can't leave or step down (409 `last_owner`).
+- A batch that would take a team over its quota gets 409 `too_many_windows`.

@@ -1,3 +1,74 @@
 # Baseline Window Archive
 
-An HTTP service on Postgres that stores each release's metric windows, and compares each canary window with a baseline. SPEC.md describes it.
+An HTTP service that stores each release's metric windows in Postgres. Pipelines store windows, and engineers search them. For each canary window, the archive picks the nearest earlier baseline window with the same traffic mix and length, and reports the differences. A team sees only its own services.
+
+## Running it
+Build it with `stet build`, and start it on a database of Postgres 14 or later. It creates its own tables and the `btree_gist` extension, and several copies can share the database.
+
+    DATABASE_URL=postgres://archive@localhost/archive tmp/main
+
+It listens on `HOST` and `PORT`, which default to 127.0.0.1 and 8080. `HOSTS` lists the names that it answers to, and `MAX_WINDOWS_PER_TEAM` defaults to 10,000,000.
+
+## An example
+Join, start a team, and make a key for its pipeline:
+
+```sh
+field() { python3 -c "import json, sys; print(json.load(sys.stdin)['$1'])"; }
+url=http://127.0.0.1:8080
+token=$(curl -s $url/join --json '{"name": "ann", "password": "a long password"}' | field token)
+team=$url/teams/$(curl -s $url/teams --oauth2-bearer $token --json '{"name": "Payments"}' | field id)
+key=$(curl -s $team/keys --oauth2-bearer $token --json '{"label": "deploys", "password": "a long password"}' | field key)
+```
+
+Store a baseline and a canary, and compare them:
+
+```sh
+curl -s $team/windows --oauth2-bearer $key --json '{"service": "checkout", "release": "v1", "windows": [
+  {"metric": "latency_ms", "kind": "baseline", "starts_at": "2027-01-07T09:00:00Z", "length_seconds": 600,
+   "mix": {"read": 80, "write": 20}, "figures": {"mean": 40, "p99": 200}}]}'
+curl -s $team/windows --oauth2-bearer $key --json '{"service": "checkout", "release": "v2", "windows": [
+  {"metric": "latency_ms", "kind": "canary", "starts_at": "2027-01-07T09:30:00Z", "length_seconds": 600,
+   "mix": {"read": 80, "write": 20}, "figures": {"mean": 38, "p99": 250}}]}'
+curl -sG $team/comparisons --oauth2-bearer $token --data-urlencode 'filter=service = "checkout" and release = "v2"'
+```
+
+Each item has a `status` of `paired` or `unpaired`, the `canary`, the `baseline`, and `differences` such as `{"figure":"p99","baseline":200,"canary":250,"change":50,"percent":25}`.
+
+## Routes
+| Route | Who | What it does |
+|-|-|-|
+| `POST /join`, `POST /login` | anyone | Takes `name` and `password`, and returns a `token` |
+| `POST /logout`, `POST /password` | a person | Ends the session, or takes `password` and `new_password` |
+| `POST /teams`, `GET /teams` | a person | Starts a team with a `name`, or lists theirs |
+| `POST /invitations/accept` | a person | Takes a `code`, and joins its team |
+| `GET /healthz` | anyone | Says whether the server is ready |
+
+These are under `/teams/:team`. An owner can do all that an engineer can.
+
+| Route | Who | What it does |
+|-|-|-|
+| `POST /windows` | pipeline | Stores up to 1,000 windows of one release, all or none, and returns their `ids` |
+| `GET /windows`, `GET /windows/count` | engineer | Searches or counts the windows |
+| `GET /windows/:id` | engineer | Returns one window |
+| `GET /comparisons` | engineer | Searches the canary windows, and compares each with its baseline |
+| `GET /windows/:id/comparison` | engineer | Compares one canary window |
+| `GET /people` | engineer | Lists the team's people |
+| `DELETE /windows/:id` | owner | Deletes a window |
+| `POST /invitations` | owner | Takes a `role` of `engineer` or `owner`, and returns a `code` |
+| `PUT /people/:id`, `DELETE /people/:id` | owner | Changes a person's `role`, or removes them |
+| `POST /keys`, `GET /keys`, `DELETE /keys/:id` | owner | Makes, lists or revokes pipeline keys |
+
+A search takes a `filter`, such as `metric in ("errors", "latency_ms") and starts_at >= 2027-01-07T09:00:00Z`, and a `sort`, such as `service,-starts_at`. Both can use `id`, `service`, `release`, `metric`, `kind`, `starts_at`, `ends_at` and `length_seconds`, and `mix` and `figures` as JSON text. A filter has `=`, `!=`, `<`, `<=`, `>`, `>=`, `in`, `contains`, `starts_with`, `like`, `and`, `or` and `not`. The default order is by `starts_at`.
+
+A list has up to 100 `items`, or `limit`. Pass its `next` as `after` to get the following page. An error has an `error` code and a `message`. To retry a batch safely, send the same `Idempotency-Key` header within a day.
+
+## What's proved, and what's tested
+**Proved:**
+- A canary is only compared with a baseline window of another release of its service and metric, that has its traffic mix and length and ends no later than it starts.
+- Of the windows that the database hands over, the nearest such one is chosen, and the canary is unpaired exactly when there's none. That the database hands over the nearest is only tested.
+- Every figure of either window is reported. Its change is the canary's value minus the baseline's, in floating point, and there's no change if either lacks it. The percentage is only tested.
+- Reading a mix keeps each class's share, and drops only classes with no traffic. A window is given the start and length that were sent, and an end that agrees with them.
+
+**Checked by the database on every write:** windows of one release and metric never overlap.
+
+**Only tested:** that teams and roles are kept apart; filters, sorting, counts and pages; that windows and mixes read back from the database as they were stored; that a batch is stored whole and once, through crashes and races; and accounts, invitations, keys and quotas. Pairing and overlaps are also tested against a plain list of windows.
