@@ -1,6 +1,7 @@
 // Pipelines store a release's windows, a batch at a time, and owners delete any that are wrong.
 import error
 import json { AsText, Json }
+import sql
 import uuid { Uuid }
 import server/db { Tx }
 import server/http { Created }
@@ -37,6 +38,25 @@ data Batch is Json { service: Name, release: Name, windows: NewWindows }
 data Stored is Json { ids: List<Id<Windows>> }
 
 fn store(pipeline: Pipeline, edit tx: Tx, batch: Batch) -> Created<Stored> {
+  // The database is handed the batch's windows, each once and as it was sent.
+  claim before Tx.insert_all<Windows, sql.OneOwner, Window>(_, _, windows, _) {
+    windows.size == batch.windows.size
+      and every at, new in batch.windows { is_as_sent(windows[at], batch, new) }
+  }
+
+  // A pipeline is only told that they're stored if the database took them and the quota had room.
+  claim Tx.insert_all.calls.size <= 1
+  claim if succeeds {
+    Tx.savepoint never failed
+      and any Tx.insert_all<Windows, sql.OneOwner, Window>(_, _, windows, _) returned _ {
+        result.value.ids == windows.map(each => Id<Windows>(each.id))
+      }
+  }
+
+  claim if succeeds {
+    any quota.spend(_, _, count) returned _ { count == batch.windows.size }
+  }
+
   // A serial id would tell a team how many windows the others have stored.
   windows = batch.windows.map(new => batch.window(new, uuid.v4(Random.bytes(16))))
 
@@ -60,8 +80,7 @@ fn delete_window(owner: Owner, edit tx: Tx, id: Uuid) {
 }
 
 fn Batch.window(self, new: NewWindow, id: Uuid) -> Window {
-  claim result.ends_at.micros() - result.starts_at.micros() == new.length_seconds * 1_000_000
-  claim result.starts_at == new.starts_at and result.length_seconds == new.length_seconds
+  claim result.id == id and is_as_sent(result, self, new)
 
   Window {
     id,
@@ -75,6 +94,18 @@ fn Batch.window(self, new: NewWindow, id: Uuid) -> Window {
     mix: AsText(new.mix),
     figures: AsText(new.figures),
   }
+}
+
+spec fn is_as_sent(stored: Window, batch: Batch, sent: NewWindow) -> Bool {
+  stored.service == batch.service
+    and stored.release == batch.release
+    and stored.metric == sent.metric
+    and stored.kind == sent.kind
+    and stored.starts_at == sent.starts_at
+    and stored.length_seconds == sent.length_seconds
+    and stored.ends_at.micros() - stored.starts_at.micros() == sent.length_seconds * 1_000_000
+    and identical(stored.mix.value, sent.mix)
+    and identical(stored.figures.value, sent.figures)
 }
 
 // Returns the position of the first window that overlaps a stored one, or an earlier one in its
