@@ -21,6 +21,11 @@ pub fn between(baseline: Figures, canary: Figures) -> List<Difference> {
     result.any(each => each.figure == name) == (baseline.has(name) or canary.has(name))
   }
 
+  // No figure is listed twice, since each name sorts after all of those above it.
+  claim every later in 0..result.size {
+    every earlier in 0..later { result[earlier].figure < result[later].figure }
+  }
+
   claim every each in result {
     identical(each.baseline, baseline.get(each.figure))
       and identical(each.canary, canary.get(each.figure))
@@ -29,16 +34,54 @@ pub fn between(baseline: Figures, canary: Figures) -> List<Difference> {
   claim every each in result {
     if each.baseline is some(before) and each.canary is some(after) {
       identical(each.change, some(after - before))
+        and identical(each.percent, percent_change(before, after))
     } else {
       each.change is none and each.percent is none
     }
   }
 
+  claim every each in result { points_the_right_way(each) }
+
+  names_in_either(baseline, canary)
+    .map(name => difference(name, baseline.get(name), canary.get(name)))
+}
+
+// A rise is never shown as a fall or as no change, which could hide a regression. Nor is a fall.
+spec fn points_the_right_way(shown: Difference) -> Bool {
+  before = shown.baseline else return true
+  after = shown.canary else return true
+  change = shown.change else return false
+  if (change > 0.0) != (after > before) or (change < 0.0) != (after < before) { return false }
+  percent = shown.percent else return true
+  (if after >= before { percent >= 0.0 }) and (if after <= before { percent <= 0.0 })
+}
+
+// The rule in NOTES.md, which only the claims use.
+spec fn percent_change(before: F64, after: F64) -> F64? {
+  percent = (after - before) * 100.0 / before.abs()
+  if before == 0.0 or not percent.is_finite() { none } else { percent }
+}
+
+fn names_in_either(baseline: Figures, canary: Figures) -> List<Name> {
+  claim every name: Name { result.has(name) == (baseline.has(name) or canary.has(name)) }
+  claim every later in 0..result.size {
+    every earlier in 0..later { result[earlier] < result[later] }
+  }
+
   names = baseline.keys() + canary.keys().filter(name => not baseline.has(name))
-  names.sorted().map(name => difference(name, baseline.get(name), canary.get(name)))
+  prove canary.keys().filter(name => not baseline.has(name)).all_distinct(name => name)
+  prove names.all_distinct(name => name)
+  in_order = names.sorted()
+  prove in_order.all_distinct(name => name)
+  in_order
 }
 
 fn difference(figure: Name, baseline: Figure?, canary: Figure?) -> Difference {
+  claim points_the_right_way(result)
+  claim if baseline is some(before) and canary is some(after) {
+    identical(result.percent, percent_change(before, after))
+  }
+
   if baseline is some(before) and canary is some(after) {
     change = after - before
     return Difference { figure, baseline, canary, change, percent: percent_of(change, before) }
