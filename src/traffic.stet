@@ -31,13 +31,31 @@ pub Mix is StandIn {
   rejection = "must have up to 100 classes, whose percentages add up to 100"
 
   fn stand_in(self) -> Map<Name, Percent> {
+    claim result == @shares
+    claim result.entry_list().strictly_sorted((a, b) => a.key < b.key)
+
     Map.of(
       @shares.entry_list().sorted_by(entry => entry.key[..]),
       entry => (copy entry.key, entry.value),
     )
   }
 
-  fn from_stand_in(take given: Map<Name, Percent>) -> Mix? { Mix.of(given) }
+  fn from_stand_in(take given: Map<Name, Percent>) -> Mix? {
+    claim identical(result, Mix.of(old given))
+
+    Mix.of(given)
+  }
 }
 
 pub Mix is Json
+
+// If this were false, the database could miss a baseline that has the canary's mix.
+pub proof fn equal_mixes_are_written_alike(a: Mix, b: Mix) {
+  require a == b
+  claim a.stand_in().entry_list() == b.stand_in().entry_list()
+
+  prove a.stand_in() == b.stand_in()
+
+  permutation_of_equal_maps(a.stand_in(), b.stand_in())
+  permutation_sorted(a.stand_in().entry_list(), b.stand_in().entry_list(), (x, y) => x.key < y.key)
+}
