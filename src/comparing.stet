@@ -4,6 +4,7 @@ import error
 import filters
 import uuid { Uuid }
 import server/db { Page, Tx }
+import server/db_query
 import server/http
 import server/verbs { Verbs }
 import ./access { Engineer }
@@ -23,6 +24,20 @@ fn list_comparisons(
   search: Search,
   paging: Paging,
 ) -> Page<Comparison> {
+  // Each canary on the page is reported, in its place, and is compared with what was found for it.
+  claim if succeeds {
+    any db_query.Query.page_in<Window>(_, _, _, _) returned page {
+      any nearest_baselines(_, _, ids) returned candidates {
+        ids == page.items.map(canary => canary.id)
+          and result.next == page.next
+          and result.items.size == page.items.size
+          and every at, canary in page.items {
+            identical(result.items[at], pairing.compare(canary, candidates))
+          }
+      }
+    }
+  }
+
   is_canary = filters.compare("kind", :equal, :text(Kind.canary.name))
   page = search.query(engineer, is_canary).page_in<Window>(edit tx, paging.page())
   candidates = nearest_baselines(engineer, edit tx, page.items.map(canary => canary.id))
@@ -30,6 +45,16 @@ fn list_comparisons(
 }
 
 fn show_comparison(engineer: Engineer, edit tx: Tx, id: Uuid) -> Comparison {
+  claim if succeeds {
+    any Tx.find<Window>(_, _, _) returned some(canary) {
+      any nearest_baselines(_, _, ids) returned candidates {
+        canary.kind == :canary
+          and ids == [id]
+          and identical(result, pairing.compare(canary, candidates))
+      }
+    }
+  }
+
   canary = error.found(tx.find<Window>(engineer.windows(), id))
   if canary.kind != :canary {
     fail error.new(404, "Only a canary window has a comparison.", code: "not_a_canary")
