@@ -38,8 +38,23 @@ type Seats = tables.Seats<Membership>
 
 data InTeam { team: Text }
 
+// Whether the database found that the caller is in the team with this id, in one of these roles.
+spec fn was_seated(by: SignedIn<Text>, team_id: Str, team: owned.Tenant, roles: [Role]) -> Bool {
+  any find_seat(_, person, asked) returned (found, membership) {
+    identical(person, by)
+      and asked == team_id
+      and identical(found, team)
+      and roles.has(membership.role)
+  }
+}
+
+// It's a function of its own because a claim can't read what `admit_in` returns.
+fn find_seat(edit tx: Tx, by: SignedIn<Text>, team_id: Str) -> (owned.Tenant, Membership) {
+  Seats.admit_in(edit tx, by.owner(), team_id)
+}
+
 fn admit_as(edit tx: Tx, by: SignedIn<Text>, team_id: Str, roles: [Role]) -> owned.Tenant {
-  (team, membership) = Seats.admit_in(edit tx, by.owner(), team_id)
+  (team, membership) = find_seat(edit tx, by, team_id)
   if not roles.has(membership.role) { fail error.forbidden() }
   team
 }
@@ -51,6 +66,8 @@ pub Pipeline is verbs.Caller<Text> {
   checks = ["in the team", "pipeline"]
 
   fn admit(take by: SignedIn<Text>, given: InTeam, edit tx: Tx) -> Pipeline {
+    claim if succeeds { was_seated(old by, given.team, result.team, [:pipeline]) }
+
     Pipeline { team: admit_as(edit tx, by, given.team, [:pipeline]) }
   }
 }
@@ -62,6 +79,10 @@ pub Engineer is verbs.Caller<Text> {
   checks = ["in the team", "engineer"]
 
   fn admit(take by: SignedIn<Text>, given: InTeam, edit tx: Tx) -> Engineer {
+    claim if succeeds {
+      was_seated(old by, given.team, result.team, [:engineer, :owner])
+    }
+
     Engineer { team: admit_as(edit tx, by, given.team, [:engineer, :owner]) }
   }
 }
@@ -72,6 +93,8 @@ pub Owner is verbs.Caller<Text> {
   checks = ["in the team", "engineer", "owner"]
 
   fn admit(take by: SignedIn<Text>, given: InTeam, edit tx: Tx) -> Owner {
+    claim if succeeds { was_seated(old by, given.team, result.team, [:owner]) }
+
     team = admit_as(edit tx, by, given.team, [:owner])
     Owner { caller: by, team }
   }

@@ -20,6 +20,23 @@ import ./searching
 import ./storing
 import ./teams
 
+// A request only gets a team's windows after its own caller has been admitted to that team.
+claim before access.Engineer.windows(engineer) inside http.run_route {
+  any access.Engineer.admit(_, _, _) returned admitted { identical(admitted, engineer) }
+}
+
+claim before access.Pipeline.windows(pipeline) inside http.run_route {
+  any access.Pipeline.admit(_, _, _) returned admitted { identical(admitted, pipeline) }
+}
+
+claim before access.Owner.windows(owner) inside http.run_route {
+  any access.Owner.admit(_, _, _) returned admitted { identical(admitted, owner) }
+}
+
+// Only these two handlers can write to windows.
+claim never uses access.Pipeline.windows except [storing.store]
+claim never uses access.Owner.windows except [storing.delete_window]
+
 fn add_routes(edit router: http.Router<Text>) {
   accounts.add_routes(edit router)
   teams.add_routes(edit router)

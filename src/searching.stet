@@ -26,7 +26,8 @@ pub type Paging = owned.Wanted<100>
 pub fn Search.query(self, engineer: Engineer, rule: Filter = filters.everything()) -> Query {
   filter = if @filter.is_blank() { filters.everything() } else { filters.parse(@filter) }
   sort = filters.parse_sort(if @sort.is_blank() { "starts_at" } else { @sort })
-  db_query.build("windows", filter, sort, _ => describe(engineer.windows(), rule))
+  windows = engineer.windows()
+  db_query.build("windows", filter, sort, _ => describe(windows, rule))
 }
 
 fn describe(windows: sql.Rows<Windows>, rule: Filter) -> db_query.Table {
