@@ -178,6 +178,12 @@ pub type Windows {}
 Windows is tables.OfTenant {
   name = "metric_window"
   tenant_column = "team"
+
+  // A window stays as it was stored. `stet test` rejects a statement that would change one.
+  fixed = [
+    "id", "service", "release", "metric", "kind", "starts_at", "ends_at", "length_seconds", "mix",
+    "figures",
+  ]
 }
 
 pub Windows is row_ids.Table {
