@@ -23,6 +23,8 @@
 - Asking for the comparison of a baseline window gets 404 `not_a_canary`.
 - A service or a release exists by having windows. Its name belongs to the team, so two teams may each have a "checkout".
 - Names in a window have 1 to 200 bytes, with no control characters and no space at either end. They're matched exactly and sorted by bytes, so v10 comes before v9.
+- Windows that a sort leaves tied are ordered by `id`, in the direction of the sort's last field.
+- In a filter, `contains`, `starts_with` and `like` ignore the case of ASCII letters. A `like` has `%` for any run of characters and `_` for one, and no escape.
 - Anyone who can reach the server may join and start teams. Someone outside a team gets 404 from its routes, and someone whose role is too low gets 403.
 - A pipeline's key only stores windows, and a person's session never does. Either gets 401 on the other's routes.
 - A key is shown once, and making one takes the owner's password. It works until it's revoked, even if that owner leaves.

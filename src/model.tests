@@ -84,11 +84,11 @@ pub fn report_on(canary: Kept, kept: [Kept]) -> Report {
 // There are few values of each field, so that windows often touch, overlap and tie, or miss doing
 // so by the least that they can.
 
-pub const services: [Str] = ["checkout", "Checkout"]
-pub const metrics: [Str] = ["latency", "latency_p%"]
+const services: [Str] = ["checkout", "Checkout"]
+const metrics: [Str] = ["latency", "latency_p%"]
 
 // Their order by bytes is neither a dictionary's nor a version's.
-pub const releases: [Str] = ["v9", "v10", "V9", "é"]
+const releases: [Str] = ["v9", "v10", "V9", "é"]
 
 const figure_names: [Str] = ["P99", "errors", "mean"]
 const extreme_figures: [F64] = [0.0, 0.1, 5e-324, 1e100, -1e100, 9_007_199_254_740_994.0]
@@ -101,7 +101,7 @@ fn mostly_first<T: Copy>(edit rng: Rng, choices: [T]) -> T {
   if rng.below(4) == 0 { pick(edit rng, choices) } else { choices[0] }
 }
 
-pub fn random_time(edit rng: Rng, minutes: Int) -> Moment {
+fn random_time(edit rng: Rng, minutes: Int) -> Moment {
   new_year = time.parse("2027-01-01T00:00:00Z") else panic("that's a time")
   new_year + 1m * rng.below(minutes) + if rng.below(2) == 0 { pick(edit rng, jitters) } else { 0s }
 }
