@@ -159,7 +159,7 @@ pub fn send(archive: Archive, batch: [Kept], edit rng: Rng) -> Reply {
 
 data Stored is Json { ids: List<Text> }
 
-fn with_ids(batch: [Kept], reply: Reply) -> List<Kept> {
+pub fn with_ids(batch: [Kept], reply: Reply) -> List<Kept> {
   ids = json.decode<Stored>(reply.body).ids
   expect ids.size == batch.size
   List.filled_by(batch.size, at => Kept { ..batch[at], id: ids[at] })

@@ -1,8 +1,13 @@
 // Whatever Ann's team is sent has to be the same, byte for byte, with or without the windows of
 // Bo's team. That goes for refusals as much as for answers.
-import server/scenarios
+import json
+import random
+import server/scenarios { Reply }
 import server/two_worlds
-import ./main { with_settings }
+import ./main { with_server, with_settings }
+import ./model { Kept, fill, pick, random_batch, send, with_ids }
+import ./search_model { RandomSearch }
+import ./searching { get }
 import ./storing { Archive, Sample, start_archive }
 
 with scenarios
@@ -52,4 +57,93 @@ test "no route, refusal or reply to a store tells an outsider that a team has wi
       }
     },
   )
+}
+
+// Returns all of the reply but its date.
+fn whole(reply: Reply) -> Text {
+  headers = reply.header_text.lines().filter(line => not line.starts_with("date: "))
+  "{reply.status()}\n{headers.join("\n")}\n{reply.body}"
+}
+
+fn Archive.remove(self, id: Str) -> Reply { @team.owner.delete("{@team.path}/windows/{id}") }
+
+// Returns the count, and every page of both lists.
+fn search_replies(archive: Archive, search: RandomSearch) -> List<Text> {
+  var replies: List<Text> = [whole(get(archive, "/windows/count", search.filter()))]
+  for path in ["/windows", "/comparisons"] {
+    var after = ""
+    loop {
+      reply = get(archive, path, search.filter(), search.sort(), "&limit=8&after={after}")
+      expect reply.status() == 200
+      replies.push(whole(reply))
+      after = json.parse(reply.body).at("next").opt_text() else break
+    }
+  }
+
+  replies
+}
+
+// Sends the same requests whenever it's given the same arguments, and leaves our windows as they
+// were. The requests are about our windows and `hidden` alike.
+fn random_replies(ours: Archive, kept: [Kept], hidden: [Kept], seed: u32) -> List<Text> {
+  var rng = random.stream(seed, 1), replies = List<Text>()
+  for _ in 0..4 {
+    replies.append(search_replies(ours, RandomSearch(edit rng, kept + hidden)))
+
+    target = pick(edit rng, hidden)
+    for id in [copy target.id, pick(edit rng, kept).id] {
+      replies.push(whole(get(ours, "/windows/{id}")))
+      replies.push(whole(get(ours, "/windows/{id}/comparison")))
+    }
+
+    replies.push(whole(ours.remove(target.id)))
+    for batch in [List.filled(1, target), random_batch(edit rng, rng.below(4) + 1, minutes)] {
+      reply = send(ours, batch, edit rng)
+      var text = whole(reply)
+
+      // New ids are random. The test in two worlds compares those.
+      if reply.status() == 201 {
+        for new in with_ids(batch, reply) {
+          text = text.replace(new.id, "an id")
+          expect ours.remove(new.id).status() == 204
+        }
+      }
+
+      replies.push(text)
+    }
+  }
+
+  replies
+}
+
+const minutes = 6
+
+test "random requests get the same replies once another team's windows have gone" (seed: u32) {
+  set_time_limit(5m)
+  with_quota(18, () => {
+    (ours, theirs) = (start_archive("ann"), start_archive("bo"))
+    var rng = random.new(seed)
+    (kept, hidden) = (fill(ours, edit rng, 16, minutes), fill(theirs, edit rng, 16, minutes))
+    before = random_replies(ours, kept, hidden, seed)
+    for each in hidden { expect theirs.remove(each.id).status() == 204 }
+    expect random_replies(ours, kept, hidden, seed) == before
+  })
+}
+
+// A cursor holds its window's sort keys. If they're too long, the server looks that window up.
+test "another team's cursor doesn't tell whether its window still exists" {
+  with_server(() => {
+    (ours, theirs) = (start_archive("ann"), start_archive("bo"))
+    figures = json.encode(Map.of(["a", "b", "c", "d", "e", "f"], letter => (letter.repeat(200), 1)))
+    samples = [0, 10].map(minute => Sample { minute, kind: :canary, figures })
+    expect ours.store("v1", samples).status() == 201 and theirs.store("v1", samples).status() == 201
+
+    page = get(theirs, "/windows", sort: "figures", more: "&limit=1")
+    expect page.text_at("next").size < figures.size
+    more: Text = "&after={page.text_at("next")}"
+    paths = ["/windows", "/comparisons"]
+    before = paths.map(path => whole(get(ours, path, sort: "figures", more: more)))
+    expect theirs.remove(page.text_at("items.0.id")).status() == 204
+    expect paths.map(path => whole(get(ours, path, sort: "figures", more: more))) == before
+  })
 }
