@@ -22,7 +22,7 @@
 - Pairs are worked out on each read, so storing a nearer baseline or deleting one changes them. A baseline may be of any age, and may serve several canaries. A search's filter picks canaries, and never limits their baselines.
 - Asking for the comparison of a baseline window gets 404 `not_a_canary`.
 - A service or a release exists by having windows. Its name belongs to the team, so two teams may each have a "checkout".
-- Names in a window have 1 to 200 bytes, with no control characters and no space at either end. They're matched exactly and sorted by bytes, so v10 comes before v9.
+- Names in a window have 1 to 200 bytes, with no control characters and no space at either end, in ASCII or beyond it. They're matched exactly and sorted by bytes, so v10 comes before v9.
 - Windows that a sort leaves tied are ordered by `id`, in the direction of the sort's last field.
 - In a filter, `contains`, `starts_with` and `like` ignore the case of ASCII letters. A `like` has `%` for any run of characters and `_` for one, and no escape.
 - Anyone who can reach the server may join and start teams. Someone outside a team gets 404 from its routes, and someone whose role is too low gets 403.

@@ -1,4 +1,5 @@
 import server/scenarios { Reply, kill, start }
+import server/test_db
 import ./main { with_server }
 import ./storing { Archive, Sample, start_archive }
 
@@ -103,5 +104,19 @@ test "no filter reaches another team's windows" {
     expect get(ours, "/windows/{id}").status() == 404
     expect ours.team.owner.get("{theirs.team.path}/windows").status() == 404
     expect ours.pipeline.get("{ours.team.path}/windows").status() == 401
+  })
+}
+
+test "a stored window is still read if its names would now be refused" {
+  with_server(() => {
+    archive = start_archive("ann")
+    _ = archive.store("v1", [Sample {}])
+    with db.Pool = db.new_pool(), db.Db = test_db.of_scene() {
+      expect db.execute(
+        `update metric_window set mix = '{"a\u00a0":100}', figures = '{"b\u0085":1}'`
+      ) == 1
+    }
+
+    expect found(archive, "") == ["v1 latency"]
   })
 }

@@ -159,3 +159,27 @@ test "only the team's owner deletes a window, which frees its time" {
     expect archive.store("v1", [Sample {}]).status() == 201
   })
 }
+
+test "no name may have a control character, or a space at either end, even beyond ASCII" {
+  with_server(() => {
+    archive = start_archive("ann")
+    for at, (name, status) in [
+      (`a\u0085b`, 400),
+      (`a\u009bb`, 400),
+      (`a\u00a0`, 400),
+      (`\u3000a`, 400),
+      (`a\u00a0b`, 201),
+      ("größe", 201),
+    ] {
+      expect archive.store("v1", [Sample {}], service: name).status() == status
+      expect archive.store(name, [Sample {}]).status() == status
+      for sample in [
+        Sample { metric: name },
+        Sample { mix: "\{\"{name}\":100}" },
+        Sample { minute: 10, figures: "\{\"{name}\":1}" },
+      ] {
+        expect archive.store("v{at}", [sample]).status() == status
+      }
+    }
+  })
+}

@@ -25,6 +25,8 @@ pub fn Mix.of(given: Map<Name, Percent>) -> Mix? {
   Mix { shares }
 }
 
+pub fn Mix.classes(self) -> List<Name> { @shares.keys() }
+
 // The classes are written in order, so equal mixes have the same JSON. The database finds a
 // baseline by that text.
 pub Mix is StandIn {
