@@ -63,12 +63,21 @@ A search takes a `filter`, such as `metric in ("errors", "latency_ms") and start
 A list has up to 100 `items`, or `limit`. Pass its `next` as `after` to get the following page. An error has an `error` code and a `message`. To retry a batch safely, send the same `Idempotency-Key` header within a day.
 
 ## What's proved, and what's tested
+A proof sees what the server asks the database, but not which rows a statement returns or changes. So each one stops there.
+
 **Proved:**
 - A canary is only compared with a baseline window of another release of its service and metric, that has its traffic mix and length and ends no later than it starts.
-- Of the windows that the database hands over, the nearest such one is chosen, and the canary is unpaired exactly when there's none. That the database hands over the nearest is only tested.
-- Every figure of either window is reported. Its change is the canary's value minus the baseline's, in floating point, and there's no change if either lacks it. The percentage is only tested.
-- Reading a mix keeps each class's share, and drops only classes with no traffic. A window is given the start and length that were sent, and an end that agrees with them.
+- Of the windows that the database hands over, the nearest such one is chosen, and the canary is unpaired exactly when there's none. Both comparison routes ask for the baseline of every canary that they found, and reply with those comparisons in order. That the database hands over the nearest is only tested.
+- Every figure of either window is reported once, in order of name. Its change is the canary's value minus the baseline's, and its percentage is that as a share of the baseline's size, both in floating point. There's neither if one window lacks the figure, and otherwise the percentage is only missing if the baseline is zero or the result overflows. A change is positive exactly for a rise and negative exactly for a fall, and a percentage never has the opposite sign.
+- Reading a mix keeps each class's share, and drops only classes with no traffic. Equal mixes are written with the same shares in the same order, which the database relies on to match them.
+- The database is handed each window of a batch once, with the service, release, metric, kind, start, length, mix and figures that were read from the request, and an end that agrees with them. The pipeline only gets their ids, in order, if that insert succeeded and the quota was charged for all of them. Reading and writing the JSON is only tested.
+- A request only gets a team's windows after the database has been asked whether its caller is in the team in the path, and has answered with a role that's allowed. That covers every route that uses the three `windows` methods in src/access.stet. That those rows are only that team's, and that no reply depends on another team's windows, is only tested.
+
+**Checked when it's built or tested:** only src/access.stet can name a table. Only the routes that store and delete windows use its methods for writing them, and no statement updates a stored window.
 
 **Checked by the database on every write:** windows of one release and metric never overlap.
 
-**Only tested:** that teams and roles are kept apart; filters, sorting, counts and pages; that windows and mixes read back from the database as they were stored; that a batch is stored whole and once, through crashes and races; and accounts, invitations, keys and quotas. Pairing and overlaps are also tested against a plain list of windows.
+**Only tested:**
+- **Against a plain list of windows,** with times that differ by a microsecond and results of several pages: the database's search for the nearest baseline, overlaps, quotas, reading windows back, and random filters, sorts, counts and pages. Filters and sorts on `mix` and `figures` only have a few examples.
+- **That no reply depends on another team's windows.** One scene is played with and without them, and then every route is tried and its replies compared byte for byte, including refusals and stores. Random requests are compared in the same way, apart from new ids and the date header. How long a reply takes isn't compared, and may depend on other teams.
+- **By examples and simulations:** that every route keeps roles apart; that a batch is stored whole and once, through crashes and races; and names, accounts, invitations and keys.
