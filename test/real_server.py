@@ -1,84 +1,10 @@
 #!/usr/bin/env python3
-# Runs two copies of the built server on one database, with the largest requests that it allows. It
-# needs the program's path in PROGRAM, a free port in PORT, and an empty database in DATABASE_URL.
+# Runs two copies of the built server on one database, with the largest requests that it allows.
 import concurrent.futures
-import datetime
-import http.client
-import json
-import os
-import socket
-import subprocess
-import time
-import urllib.parse
 
-PORTS = [int(os.environ["PORT"]), int(os.environ["PORT"]) + 1]
+from client import PORT, Team, long_name, start, window
 
-
-def start(port):
-    server = subprocess.Popen([os.environ["PROGRAM"]], env={**os.environ, "PORT": str(port)})
-    while server.poll() is None:
-        try:
-            socket.create_connection(("127.0.0.1", port)).close()
-            return server
-        except ConnectionRefusedError:
-            time.sleep(0.05)
-    raise AssertionError("the server didn't start")
-
-
-def call(token, method, path, body=None, port=PORTS[0]):
-    """Returns the response's status and its JSON."""
-    headers = {"Content-Type": "application/json"}
-    if token:
-        headers["Authorization"] = f"Bearer {token}"
-    connection = http.client.HTTPConnection("127.0.0.1", port, timeout=60)
-    connection.request(method, path, None if body is None else json.dumps(body), headers)
-    response = connection.getresponse()
-    reply = response.status, json.loads(response.read())
-    connection.close()
-    return reply
-
-
-def window(minute, kind="baseline", **fields):
-    starts_at = datetime.datetime(2027, 1, 1) + datetime.timedelta(minutes=minute)
-    return {
-        "metric": "latency",
-        "kind": kind,
-        "starts_at": starts_at.isoformat() + "Z",
-        "length_seconds": 60,
-        "mix": {"read": 100},
-        "figures": {"mean": minute},
-        **fields,
-    }
-
-
-def long_name(number):
-    """Returns a name of the greatest length, which doesn't compress."""
-    return f"{number:04}" + os.urandom(98).hex()
-
-
-class Team:
-    def __init__(self, name):
-        password = "a password for tests"
-        self.owner = call(None, "POST", "/join", {"name": name, "password": password})[1]["token"]
-        self.path = "/teams/" + call(self.owner, "POST", "/teams", {"name": name})[1]["id"]
-        new_key = {"label": "deploys", "password": password}
-        self.key = call(self.owner, "POST", f"{self.path}/keys", new_key)[1]["key"]
-
-    def store(self, release, windows, service="checkout", port=PORTS[0]):
-        batch = {"service": service, "release": release, "windows": windows}
-        return call(self.key, "POST", f"{self.path}/windows", batch, port)
-
-    def get(self, path, **query):
-        return call(self.owner, "GET", f"{self.path}{path}?{urllib.parse.urlencode(query)}")
-
-    def all(self, path, **query):
-        items, after = [], ""
-        while after is not None:
-            status, page = self.get(path, after=after, **query)
-            assert status == 200, page
-            items += page["items"]
-            after = page.get("next")
-        return items
+PORTS = [PORT, PORT + 1]
 
 
 def longest_batches():
