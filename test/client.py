@@ -77,3 +77,11 @@ class Team:
             items += page["items"]
             after = page.get("next")
         return items
+
+
+def psql_command():
+    return ["psql", "-XAtq", "-v", "ON_ERROR_STOP=1", os.environ["DATABASE_URL"]]
+
+
+def sql(statement):
+    return subprocess.check_output(psql_command() + ["-c", statement], text=True).strip()
