@@ -56,6 +56,38 @@ def release_that_goes_back_on_trial():
     assert 100 <= rows <= 4 * 1101, rows
 
 
+# Each is a way for a window not to suit a canary of v2.
+NEAR_MISSES = [
+    {"release": "v2"},
+    {"service": "search"},
+    {"metric": "errors"},
+    {"mix": {"write": 100}},
+    {"length_seconds": 59},
+    {"kind": "canary"},
+    {"first_minute": 9000},
+]
+
+
+def pages_cost_no_more_than_the_archive():
+    """However many windows the canaries have to pass over, a page only does that a few times."""
+    with server():
+        team = Team("crowded")
+        store_run(team, "v1", 0)
+        for number, difference in enumerate(NEAR_MISSES):
+            store_run(team, **{"release": f"r{number}", "first_minute": 1000, **difference})
+        store_run(team, "v2", 2000, count=100, kind="canary")
+        windows = team.get("/windows/count")[1]["count"]
+
+    # The first plans are made before Postgres knows of this team.
+    for _ in range(2):
+        for sort in ["starts_at", "-starts_at", "id"]:
+            rows, page = measure(team, "/comparisons", filter='release = "v2"', sort=sort)
+            assert [each["baseline"]["figures"]["mean"] for each in page["items"]] == [999] * 100
+            assert rows <= 4 * windows, (sort, rows)
+        sql("analyze metric_window")
+
+
 with server():
     sql("alter table metric_window set (autovacuum_enabled = false)")  # The tests say when to analyze.
 release_that_goes_back_on_trial()
+pages_cost_no_more_than_the_archive()
