@@ -66,10 +66,17 @@ fn show_comparison(engineer: Engineer, edit tx: Tx, id: Uuid) -> Comparison {
 // Returns each canary's nearest baseline, in no order. `pairing.compare` applies the rule again, so
 // a slip here could miss a baseline but couldn't pair a canary with one that doesn't suit it. The
 // hashes are compared so that the index baselines_by_end is used.
+//
+// That index can't skip a canary's own release, which may have years of baselines. So each canary
+// only looks back as far as the previous one that's like it. If it finds nothing there, the two
+// have the same baseline.
 fn nearest_baselines(engineer: Engineer, edit tx: Tx, canary_ids: [Uuid]) -> List<Window> {
   tx.all<Window>("""
     select distinct on (nearest.id) nearest.*
-    from (select * from {engineer.windows()} where metric_window.id = any({canary_ids}::uuid[])) canary
+    from (
+      select *, lag(starts_at, 1, '-infinity') over alike as previous_start
+      from {engineer.windows()} where metric_window.id = any({canary_ids}::uuid[])
+      window alike as (partition by service, metric, release, length_seconds, mix order by starts_at)) canary
     cross join lateral (
       select * from {engineer.windows()}
       where metric_window.kind = 'baseline'
@@ -78,7 +85,7 @@ fn nearest_baselines(engineer: Engineer, edit tx: Tx, canary_ids: [Uuid]) -> Lis
         and metric_window.release <> canary.release
         and metric_window.length_seconds = canary.length_seconds
         and md5(metric_window.mix) = md5(canary.mix) and metric_window.mix = canary.mix
-        and metric_window.ends_at <= canary.starts_at
+        and metric_window.ends_at > canary.previous_start and metric_window.ends_at <= canary.starts_at
       order by metric_window.ends_at desc, metric_window.release desc
       limit 1) nearest
     """)

@@ -79,3 +79,30 @@ test "a search picks and orders the canaries, and doesn't limit their baselines"
     expect get(archive, "/comparisons", `kind = "baseline"`).int_at("items.size") == 0
   })
 }
+
+test "a canary only shares the search for a baseline with an earlier one that's just like it" {
+  with_server(() => {
+    archive = start_archive("ann")
+    _ = archive.store("v1", [Sample { minute: 0 }])
+    _ = archive.store("v2", [Sample { minute: 10 }, Sample { minute: 60, kind: :canary }])
+
+    // Each differs from v2's canary in one way, and its baseline ended before that one started.
+    for (service, sample) in [
+      ("search", Sample {}),
+      ("checkout", Sample { metric: "errors" }),
+      ("checkout", Sample { minute: 10, minutes: 9 }),
+      ("checkout", Sample { minute: 20, mix: `{"read":100}` }),
+    ] {
+      canary = Sample { ..sample, minute: sample.minute + 70, kind: :canary }
+      expect archive.store("v0", [sample], service).status() == 201
+      expect archive.store("v2", [canary], service).status() == 201
+    }
+
+    // The first differs in its release, and the second is just like it.
+    _ = archive.store("v3", [100, 110].map(minute => Sample { minute, kind: :canary }))
+
+    page = get(archive, "/comparisons", sort: "-starts_at")
+    expect List.filled_by(7, at => page.text_at("items.{at}.baseline.release"))
+      == ["v2", "v2", "v0", "v0", "v0", "v0", "v1"]
+  })
+}
