@@ -87,7 +87,26 @@ def pages_cost_no_more_than_the_archive():
         sql("analyze metric_window")
 
 
+def beside_a_large_team():
+    """Returns a team that has 1,000 windows, which share no name with the other team's 20,000."""
+    with server():
+        ours, theirs = Team("small"), Team("large")
+        store_run(ours, "ours", 0, 900, "our service", metric="our metric")
+        store_run(ours, "ours", 900, 100, "our service", metric="our metric", kind="canary")
+        for batch in range(20):
+            store_run(theirs, "theirs", 1000 * batch, service="their service", metric="their metric")
+    sql("analyze metric_window")
+    return ours
+
+
+def search_by_id_for_another_teams_service(team):
+    rows, page = measure(team, "/windows", filter='service = "their service"', sort="id", limit=1)
+    assert page["items"] == [] and rows <= 2 * 1000, rows
+
+
 with server():
     sql("alter table metric_window set (autovacuum_enabled = false)")  # The tests say when to analyze.
 release_that_goes_back_on_trial()
 pages_cost_no_more_than_the_archive()
+small_team = beside_a_large_team()
+search_by_id_for_another_teams_service(small_team)
