@@ -104,9 +104,23 @@ def search_by_id_for_another_teams_service(team):
     assert page["items"] == [] and rows <= 2 * 1000, rows
 
 
+FIELDS = "id service release metric kind starts_at ends_at length_seconds mix figures".split()
+
+
+def searches_cost_no_more_than_the_teams_own_windows(team):
+    """Postgres expects the second filter to pass most rows, and the third to pass none."""
+    for filter in ["", 'release = "theirs" and starts_at > 2027-01-02', 'metric = "nobody has it"']:
+        requests = [("/windows", field) for field in FIELDS]
+        requests += [("/windows/count", ""), ("/comparisons", ""), ("/comparisons", "-id")]
+        for path, sort in requests:
+            rows, _ = measure(team, path, filter=filter, sort=sort, limit=1)
+            assert rows <= 4 * 1000, (path, filter, sort, rows)
+
+
 with server():
     sql("alter table metric_window set (autovacuum_enabled = false)")  # The tests say when to analyze.
 release_that_goes_back_on_trial()
 pages_cost_no_more_than_the_archive()
 small_team = beside_a_large_team()
 search_by_id_for_another_teams_service(small_team)
+searches_cost_no_more_than_the_teams_own_windows(small_team)
