@@ -81,5 +81,10 @@ pub Migrations is db.Schema {
         create index invitation_by_team on invitation (team, expires_at)
         """,
     ),
+    // Without it, a sort by id may walk through every team's windows in the primary key.
+    db.step(
+      "index_windows_by_id",
+      "create index concurrently if not exists window_by_id on metric_window (team, id)",
+    ),
   ]
 }
