@@ -23,13 +23,19 @@ def start(port):
     raise AssertionError("the server didn't start")
 
 
-def call(token, method, path, body=None, port=PORT):
-    """Returns the response's status and its JSON."""
+def send(token, method, path, body=None, port=PORT):
+    """Returns the connection, without waiting for a response."""
     headers = {"Content-Type": "application/json"}
     if token:
         headers["Authorization"] = f"Bearer {token}"
     connection = http.client.HTTPConnection("127.0.0.1", port, timeout=60)
     connection.request(method, path, None if body is None else json.dumps(body), headers)
+    return connection
+
+
+def call(token, method, path, body=None, port=PORT):
+    """Returns the response's status and its JSON."""
+    connection = send(token, method, path, body, port)
     response = connection.getresponse()
     reply = response.status, json.loads(response.read())
     connection.close()
