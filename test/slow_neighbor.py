@@ -1,11 +1,13 @@
 #!/usr/bin/env python3
 # One caller sends more slow requests than the server has connections to the database. Another team
 # has to be answered while those are all still waiting.
+import contextlib
 import select
+import subprocess
 import time
 import urllib.parse
 
-from client import PORT, Team, long_name, send, sql, start, window
+from client import PORT, Team, call, long_name, psql_command, send, sql, start, window
 
 MANY = 40
 
@@ -42,9 +44,31 @@ def slow_searches(ours, theirs):
         time.sleep(0.02)
 
 
+@contextlib.contextmanager
+def windows_locked():
+    with subprocess.Popen(psql_command(), stdin=subprocess.PIPE, stdout=subprocess.PIPE, text=True) as psql:
+        print("begin; lock table metric_window; select 'locked';", file=psql.stdin, flush=True)
+        assert psql.stdout.readline() == "locked\n"
+        yield
+
+
+def stuck_reads(ours, theirs):
+    """Whichever read is slow, other teams go on, and its own caller's reads all get a turn."""
+    [id] = theirs.store("v1", [window(0, "canary")])[1]["ids"]
+    for path in ["/windows", "/windows/count", f"/windows/{id}", f"/windows/{id}/comparison", "/comparisons"]:
+        with windows_locked():
+            stuck = [send(theirs.owner, "GET", theirs.path + path) for _ in range(MANY)]
+            let_them_start()
+            assert ours.get("/people")[0] == 200
+            assert call(ours.owner, "POST", "/teams", {"name": "another"})[0] == 201
+            assert are_all_waiting(stuck), path
+        assert [each.getresponse().status for each in stuck] == [200] * MANY, path
+
+
 server = start(PORT)
 try:
     teams = Team("quiet"), Team("noisy")
+    stuck_reads(*teams)
     slow_searches(*teams)
 finally:
     server.kill()
