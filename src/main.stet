@@ -19,6 +19,7 @@ import ./quota
 import ./searching
 import ./storing
 import ./teams
+import ./turns
 
 // A request only gets a team's windows after its own caller has been admitted to that team.
 claim before access.Engineer.windows(engineer) inside http.run_route {
@@ -69,7 +70,15 @@ fn main() {
     with Db = opened,
         session.Sessions = session_sql.in_db(),
         settings.Given = settings.give(window_quota) {
-      http.serve(host, port, http_config, access.sign_in, http.coded_errors, add_routes)
+      http.serve(
+        host,
+        port,
+        http_config,
+        access.sign_in,
+        http.coded_errors,
+        add_routes,
+        order: turns.InTurns {},
+      )
     }
   })
 }

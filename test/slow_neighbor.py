@@ -65,10 +65,24 @@ def stuck_reads(ours, theirs):
         assert [each.getresponse().status for each in stuck] == [200] * MANY, path
 
 
+def read_that_gets_no_turn(team):
+    with windows_locked():
+        stuck = [send(team.owner, "GET", f"{team.path}/windows") for _ in range(4)]
+        while sql(RUNNING + "and wait_event_type = 'Lock'") != "4":
+            time.sleep(0.02)
+        assert call(team.owner, "POST", "/teams", {"name": "writes don't wait"})[0] == 201
+        status, reply = team.get("/people")
+        assert status == 429 and reply["error"] == "busy", reply
+    for each in stuck:
+        each.close()
+    assert team.get("/people")[0] == 200
+
+
 server = start(PORT)
 try:
     teams = Team("quiet"), Team("noisy")
     stuck_reads(*teams)
+    read_that_gets_no_turn(teams[1])
     slow_searches(*teams)
 finally:
     server.kill()
