@@ -1,17 +1,22 @@
 # Notes
 
 ## Open questions
-- **Can a canary be compared with its own release?** The spec compares a canary with "the old version", but doesn't repeat that where it lists what the baseline must match. Here a release is one version, and its own baseline windows are passed over, since comparing a version with itself would hide a regression.
+- **May the time that a search takes hint at another team's names?** It does now. Postgres plans from every team's statistics, so a team with many windows can guess a service, release or metric and see whether it's common elsewhere, though not whose it is. One such search took 60 to 170 ms, against 10 ms for a name that nobody has. Planning without the filter's values (`plan_cache_mode = force_generic_plan`) hides that, but took some ordinary searches of 500,000 windows from 0.02 s to over a second. A database for each team would avoid both.
+- **Should anyone be able to join?** Here anyone who can reach the server may make accounts and any number of teams. So the limits only stop accidents: each new team has a fresh quota, and slow searches from four accounts can still hold up every team. The alternative is to join by invitation only.
+- **Should a removed owner's keys stop working?** Here they go on, so that deployments don't break. But someone who kept one can still store a baseline that changes the team's comparisons, and learn from 409s when a release has windows. So revoke their keys too, which `GET /keys` lists by `creator`.
+- **Should inviting or promoting someone take the owner's password?** Here only making a key does. So whoever steals an owner's session can invite an account of their own as an owner, and make keys with that. A new password doesn't cancel their invitation.
+- **Should a search refuse parameters that it doesn't know?** Here they're ignored, so `?service=checkout`, or a misspelled `filter`, returns all of the team's windows without warning.
+- **Can a canary be compared with its own release?** The spec compares a canary with "the old version", but doesn't repeat that where it lists what the baseline must match. Here a release is one version, and its own baseline windows are passed over, since comparing a version with itself would hide a regression. So one of those may lie between a canary and its baseline.
 - **What makes a window a baseline?** The pipeline says so, window by window. So a release has canary windows while it's on trial, and baseline windows once it's the old version. Release names are never ranked, and an earlier canary window is never used as a baseline.
 - **Which of two equally near baselines wins?** The spec doesn't say. Here it's the one whose release name sorts last by bytes, so the order of arrival doesn't matter.
 
 ## Rules that must always hold
-1. My canary is only compared with a baseline window of the same service and metric, with its traffic mix and length, that ended no later than it started.
+1. My canary is only compared with a baseline window of another release of the same service and metric, with its traffic mix and length, that ended no later than it started.
 2. The baseline is the nearest such window. My canary is reported as unpaired exactly when there is none.
 3. The differences that I'm shown are the canary's figures minus the baseline's. A figure that's missing is never taken for zero.
 4. Two windows of one release and metric never overlap, even if pipelines store them at the same moment.
-5. Nobody outside my team sees or changes its windows, and my searches, counts and pages come out as if other teams' services didn't exist.
-6. Windows that my pipeline was told are stored stay stored, once each. If it was refused, none of that batch is stored.
+5. Nobody but my team's people and keys sees or changes its windows, and my searches, counts and pages come out as if other teams' services didn't exist.
+6. Windows that my pipeline was told are stored stay stored, once each, until an owner deletes them. If it was refused, none of that batch is stored.
 
 ## Other rules
 - A window includes its start and not its end, so two may touch. An overlap gets 409 `overlap`, whatever the windows' kinds or mixes, and so does the same window sent again without an idempotency key.
@@ -24,10 +29,13 @@
 - A service or a release exists by having windows. Its name belongs to the team, so two teams may each have a "checkout".
 - Names in a window have 1 to 200 bytes, with no control characters and no space at either end, in ASCII or beyond it. They're matched exactly and sorted by bytes, so v10 comes before v9.
 - Windows that a sort leaves tied are ordered by `id`, in the direction of the sort's last field.
+- A filter or a sort sees `mix` and `figures` as a reply writes them, as in `{"read":80.00,"write":20.00}`.
 - In a filter, `contains`, `starts_with` and `like` ignore the case of ASCII letters. A `like` has `%` for any run of characters and `_` for one, and no escape.
 - Anyone who can reach the server may join and start teams. Someone outside a team gets 404 from its routes, and someone whose role is too low gets 403.
 - A pipeline's key only stores windows, and a person's session never does. Either gets 401 on the other's routes.
 - A key is shown once, and making one takes the owner's password. It works until it's revoked, even if that owner leaves.
 - An invitation works once, for whoever has its code, within a week. Removing anyone or setting their role cancels the team's open invitations.
+- Only an owner can remove someone, so an engineer can't leave alone.
 - A team always has an owner, so the last one can't leave or step down (409 `last_owner`).
 - A batch that would take a team over its quota gets 409 `too_many_windows`.
+- Each copy of the server runs four of a person's reads at a time. The rest wait, and get 429 `busy` after 25 s.
