@@ -60,7 +60,7 @@ These are under `/teams/:team`. An owner can do all that an engineer can.
 
 A search takes a `filter`, such as `metric in ("errors", "latency_ms") and starts_at >= 2027-01-07T09:00:00Z`, and a `sort`, such as `service,-starts_at`. Both can use `id`, `service`, `release`, `metric`, `kind`, `starts_at`, `ends_at` and `length_seconds`, and `mix` and `figures` as JSON text. A filter has `=`, `!=`, `<`, `<=`, `>`, `>=`, `in`, `contains`, `starts_with`, `like`, `and`, `or` and `not`. The default order is by `starts_at`.
 
-A list has up to 100 `items`, or `limit`. Pass its `next` as `after` to get the following page. An error has an `error` code and a `message`. To retry a batch safely, send the same `Idempotency-Key` header within a day.
+A list has up to 100 `items`, or fewer if you pass a `limit`. Pass its `next` as `after` to get the following page. An error has an `error` code and a `message`. To retry a batch safely, send the same `Idempotency-Key` header within a day.
 
 ## What's proved, and what's tested
 A proof sees what the server asks the database, but not which rows a statement returns or changes. So each one stops there.
@@ -70,8 +70,8 @@ A proof sees what the server asks the database, but not which rows a statement r
 - Of the windows that the database hands over, the nearest such one is chosen, and the canary is unpaired exactly when there's none. Both comparison routes ask for the baseline of every canary that they found, and reply with those comparisons in order. That the database hands over the nearest is only tested.
 - Every figure of either window is reported once, in order of name. Its change is the canary's value minus the baseline's, and its percentage is that as a share of the baseline's size, both in floating point. There's neither if one window lacks the figure, and otherwise the percentage is only missing if the baseline is zero or the result overflows. A change is positive exactly for a rise and negative exactly for a fall, and a percentage never has the opposite sign.
 - Reading a mix keeps each class's share, and drops only classes with no traffic. Equal mixes are written with the same shares in the same order, which the database relies on to match them.
-- The database is handed each window of a batch once, with the service, release, metric, kind, start, length, mix and figures that were read from the request, and an end that agrees with them. The pipeline only gets their ids, in order, if that insert succeeded and the quota was charged for all of them. Reading and writing the JSON is only tested.
-- A request only gets a team's windows after the database has been asked whether its caller is in the team in the path, and has answered with a role that's allowed. That covers every route that uses the three `windows` methods in src/access.stet. That those rows are only that team's, and that no reply depends on another team's windows, is only tested.
+- The database is handed each window of a batch once, with the service, release, metric, kind, start, length, mix and figures that were read from the request, and an end that agrees with them. The pipeline only gets their ids, in order, if that insert succeeded and the quota check passed for that many windows. The quota check itself, and reading and writing the JSON, are only tested.
+- A request only gets a team's windows after its caller has been looked up in the team in the path, and was found to have a role that's allowed. That covers every route that uses the three `windows` methods in src/access.stet. The lookup itself is only tested, and so is that those rows are only that team's.
 
 **Checked when it's built or tested:** only src/access.stet can name a table. Only the routes that store and delete windows use its methods for writing them, and no statement updates a stored window.
 
@@ -79,5 +79,6 @@ A proof sees what the server asks the database, but not which rows a statement r
 
 **Only tested:**
 - **Against a plain list of windows,** with times that differ by a microsecond and results of several pages: the database's search for the nearest baseline, overlaps, quotas, reading windows back, and random filters, sorts, counts and pages. Filters and sorts on `mix` and `figures` only have a few examples.
-- **That no reply depends on another team's windows.** One scene is played with and without them, and then every route is tried and its replies compared byte for byte, including refusals and stores. Random requests are compared in the same way, apart from new ids and the date header. How long a reply takes isn't compared, and may depend on other teams.
+- **That no reply depends on another team's windows.** One scene is played with and without them, and then every route is tried and its replies compared byte for byte, including refusals and stores. Random requests are compared in the same way, apart from new ids and the date header. How long a reply takes does depend on other teams, and can hint at their names (see NOTES.md).
+- **On the built server,** by scripts that need `psql`: that a search or a page of comparisons reads only a few times as many rows as its team has, even beside a much larger team; and that one person's slow reads don't hold up other teams.
 - **By examples and simulations:** that every route keeps roles apart; that a batch is stored whole and once, through crashes and races; and names, accounts, invitations and keys.
