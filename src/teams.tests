@@ -1,5 +1,5 @@
 import tasks
-import server/scenarios { TestClient, anonymous }
+import server/scenarios { Reply, TestClient, anonymous }
 import ./accounts { account_id, sign_up }
 import ./invitations { new_code, use_code }
 import ./main { with_server }
@@ -21,6 +21,10 @@ pub fn TestTeam.add_person(self, name: Str, role: Role) -> TestClient {
   person = sign_up(name)
   expect use_code(person, new_code(self, role)).status() == 200
   person
+}
+
+pub fn TestTeam.set_role(self, name: Str, role: Role) -> Reply {
+  @owner.put(@path_of(name), json.object().put("role", role).finish())
 }
 
 test "anyone who has joined can start a team, under any name" {
