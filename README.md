@@ -9,6 +9,8 @@ Build it with `stet build`, and start it on a database of Postgres 14 or later. 
 
 It listens on `HOST` and `PORT`, which default to 127.0.0.1 and 8080. `HOSTS` lists the names that it answers to, and `MAX_WINDOWS_PER_TEAM` defaults to 10,000,000.
 
+**Before you upgrade from a version whose keys outlasted their makers, have owners give their pipelines new keys.** The first start revokes every key whose maker has since been removed from its team, even if they've rejoined, so deployments that still use one will break. From then on, an older copy can't make a key, or remove someone who has one.
+
 ## An example
 Join, start a team, and make a key for its pipeline:
 
@@ -55,8 +57,10 @@ These are under `/teams/:team`. An owner can do all that an engineer can.
 | `GET /people` | engineer | Lists the team's people |
 | `DELETE /windows/:id` | owner | Deletes a window |
 | `POST /invitations` | owner | Takes a `role` of `engineer` or `owner`, and returns a `code` |
-| `PUT /people/:id`, `DELETE /people/:id` | owner | Changes a person's `role`, or removes them |
+| `PUT /people/:id`, `DELETE /people/:id` | owner | Changes a person's `role`, or removes them and revokes their keys |
 | `POST /keys`, `GET /keys`, `DELETE /keys/:id` | owner | Makes, lists or revokes pipeline keys |
+
+**Before you remove someone, or leave a team yourself, give its pipelines new keys,** made by an owner who is staying. A removal revokes every key that the person made for the team, so deployments that still use one will break. `GET /keys` shows each key's `creator`.
 
 A search takes a `filter`, such as `metric in ("errors", "latency_ms") and starts_at >= 2027-01-07T09:00:00Z`, and a `sort`, such as `service,-starts_at`. Both can use `id`, `service`, `release`, `metric`, `kind`, `starts_at`, `ends_at` and `length_seconds`, and `mix` and `figures` as JSON text. A filter has `=`, `!=`, `<`, `<=`, `>`, `>=`, `in`, `contains`, `starts_with`, `like`, `and`, `or` and `not`. The default order is by `starts_at`.
 
@@ -75,10 +79,11 @@ A proof sees what the server asks the database, but not which rows a statement r
 
 **Checked when it's built or tested:** only src/access.stet can name a table. Only the routes that store and delete windows use its methods for writing them, and no statement updates a stored window.
 
-**Checked by the database on every write:** windows of one release and metric never overlap.
+**Checked by the database on every write:** windows of one release and metric never overlap. Every new key has a maker, who can't be removed from its team while the key is still in it.
 
 **Only tested:**
 - **Against a plain list of windows,** with times that differ by a microsecond and results of several pages: the database's search for the nearest baseline, overlaps, quotas, reading windows back, and random filters, sorts, counts and pages. Filters and sorts on `mix` and `figures` only have a few examples.
+- **Against a plain list of people and keys:** who gets into a team after random invitations, changes of role, removals and revocations.
 - **That no reply depends on another team's windows.** One scene is played with and without them, and then every route is tried and its replies compared byte for byte, including refusals and stores. Random requests are compared in the same way, apart from new ids and the date header. How long a reply takes does depend on other teams, and can hint at their names (see NOTES.md).
 - **On the built server,** by scripts that need `psql`: that a search or a page of comparisons reads only a few times as many rows as its team has, even beside a much larger team; and that one person's slow reads don't hold up other teams.
 - **By examples and simulations:** that every route keeps roles apart; that a batch is stored whole and once, through crashes and races; and names, accounts, invitations and keys.

@@ -143,6 +143,16 @@ pub fn Owner.pipeline_rights(self) -> api_keys_sql.Rights {
   api_keys_sql.tenant_key_rights(@team, Role.pipeline.name, Role.all.map(role => role.name))
 }
 
+// A key's seat is named "key:" and its id. The library also knows who made each key, but doesn't
+// let a transaction ask.
+pub fn Owner.record_as_maker(self, key_id: Str) -> sql.Statement {
+  "update {Seats.writable(@team)} set maker = {@caller.id} where who = 'key:' || {key_id}"
+}
+
+pub fn ids_of_keys_made_by(team: owned.Tenant, person: Str) -> sql.Statement<Text> {
+  "select substr(who, length('key:') + 1) from {Seats.readable(team)} where maker = {person} order by who"
+}
+
 // ## Invitations
 
 pub type Invitations {}

@@ -62,7 +62,7 @@ test "each route keeps teams apart, and keeps each role to its own work" {
 
 // This isn't left to access_test's `leavers`, since that has the owner try every write first, and
 // one of those removes the leaver too soon.
-test "an owner who is removed reads nothing more, and the team's pipeline goes on" {
+test "an owner who is removed reads nothing more, and their key stores nothing more" {
   with_server(() => {
     archive = start_archive("ann")
     team = archive.team
@@ -81,7 +81,7 @@ test "an owner who is removed reads nothing more, and the team's pipeline goes o
 
     expect team.add_person("bo", :owner).delete(team.path_of("ann")).status() == 204
     for path in paths { expect team.owner.get("{team.path}/{path}").status() == 404 }
-    expect archive.store("v3", [Sample {}]).status() == 201
+    expect archive.store("v3", [Sample {}]).status() == 401
   })
 }
 

@@ -1,6 +1,7 @@
 // The tables, and how accounts are kept.
 import server/api_keys_sql
 import server/db
+import server/db_rules
 import server/idempotency_sql
 import server/members_sql
 import server/owned
@@ -85,6 +86,35 @@ pub Migrations is db.Schema {
     db.step(
       "index_windows_by_id",
       "create index concurrently if not exists window_by_id on metric_window (team, id)",
+    ),
+    // With these two, no code can remove someone and leave a key of theirs behind. That includes
+    // an older copy of the server that's still running.
+    db.step(
+      "add_key_maker",
+      """
+        alter table st_seat
+          add column maker text,
+          add constraint maker_is_in_the_team foreign key (tenant, maker) references st_seat (tenant, who);
+        create index keys_by_maker on st_seat (tenant, maker)
+        """,
+    ),
+    db_rules.on_insert(
+      "key_has_a_maker",
+      "st_seat",
+      "new.role <> 'pipeline' or exists (select 1 from st_seat where n = new.n and maker is not null)",
+    ),
+    // Seats are numbered in order, so a maker whose seat is newer than the key's has left and come
+    // back.
+    db.step(
+      "revoke_keys_of_removed_makers",
+      """
+        update st_seat key_seat set maker = person.who
+        from st_key, st_seat person
+        where st_key.seat = key_seat.n
+          and person.tenant = key_seat.tenant and person.who = st_key.maker and person.n < key_seat.n;
+        delete from st_key where seat in (select n from st_seat where role = 'pipeline' and maker is null);
+        delete from st_seat where role = 'pipeline' and maker is null
+        """,
     ),
   ]
 }

@@ -3,7 +3,7 @@ import sql
 import server/db { Schema }
 import server/scenarios { Reply, as_user }
 import server/test_db
-import ./accounts { account_id }
+import ./accounts { account_id, sign_up }
 import ./database { Migrations }
 import ./invitations { new_code, use_code }
 import ./main { with_server }
@@ -115,5 +115,40 @@ test "a key stops if an older server removed its maker, even one who has come ba
     }
 
     for label in ["bob1", "cy1"] { expect is_bad_key(store_with_old_key("a", label)) }
+  })
+}
+
+// Signs up an owner for one of the old teams, whose own people have no accounts here.
+fn owner_of_old_team() -> TestTeam {
+  owner = sign_up("eve")
+  id = account_id("eve")
+  with db.Pool = db.new_pool(), db.Db = test_db.of_scene() {
+    _ = db.execute("insert into st_seat (tenant, who, role) values ('tenant:a', {id}, 'owner')")
+  }
+
+  TestTeam { path: "/teams/tenant:a", owner }
+}
+
+test "an older server's keys are only listed while they work, and leave with their makers" {
+  with_old_rows(() => {
+    team = owner_of_old_team()
+    expect team.owner.get("{team.path}/keys").int_at("items.size") == 3
+    expect team.owner.delete("{team.path}/people/di").status() == 204
+    expect is_bad_key(store_with_old_key("a", "di1"))
+    expect team.owner.get("{team.path}/keys").int_at("items.size") == 2
+  })
+}
+
+test "the database refuses a key that has no maker, and a removal that leaves a key behind" {
+  with_old_rows(() => {
+    before = test_db.rows("select * from st_seat order by n")
+    with db.Pool = db.new_pool(), db.Db = test_db.of_scene() {
+      expect db.execute("delete from st_seat where who = 'di'") fails _
+      expect db.execute(
+        "insert into st_seat (tenant, who, role) values ('tenant:a', 'key:1', 'pipeline')"
+      ) fails _
+    }
+
+    expect test_db.rows("select * from st_seat order by n") == before
   })
 }

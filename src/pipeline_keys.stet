@@ -1,5 +1,5 @@
-// The keys that deployment pipelines sign in with. A key belongs to its team, so it keeps working
-// after the owner who made it has left.
+// The keys that deployment pipelines sign in with. A key works until it's revoked, or the owner who
+// made it leaves the team.
 import json { Json }
 import server/account
 import server/api_keys_sql { Key }
@@ -37,6 +37,7 @@ fn add_key(owner: Owner, edit tx: Tx, label: Label) -> Response {
   token = auth.new_prefixed_token("key_")
   options = api_keys_sql.Options { sessions: accounts.sessions() }
   key = api_keys_sql.add(edit tx, owner.caller, label, token, options, owner.pipeline_rights())
+  tx.must_change(owner.record_as_maker(key.id))
   http.json(201, json.encode(key)).with_token("key", token)
 }
 
@@ -45,3 +46,9 @@ fn list_keys(owner: Owner, paging: owned.Wanted<100>) -> Page<Key> {
 }
 
 fn revoke_key(owner: Owner, edit tx: Tx, id: Str) { api_keys_sql.revoke(edit tx, owner.team, id) }
+
+pub fn revoke_all_made_by(edit tx: Tx, team: owned.Tenant, person: Str) {
+  for id in tx.all<Text>(access.ids_of_keys_made_by(team, person)) {
+    api_keys_sql.revoke(edit tx, team, id)
+  }
+}

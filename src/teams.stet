@@ -10,6 +10,7 @@ import server/row_ids { Id }
 import server/verbs { Verbs }
 import ./access { Engineer, Owner, Person, PersonRole, Role, Teams }
 import ./invitations
+import ./pipeline_keys
 
 pub fn add_routes(edit router: http.Router<Text>) {
   router.change("POST /teams", add_team)
@@ -49,6 +50,7 @@ fn set_role(owner: Owner, edit tx: Tx, id: Str, new: NewRole) {
 }
 
 fn remove_person(owner: Owner, edit tx: Tx, id: Str) {
+  pipeline_keys.revoke_all_made_by(edit tx, owner.team, id)
   tx.must_change("delete from {owner.seats()} where who = {id}")
   invitations.cancel_all(owner, edit tx)
   check_has_owner(owner, edit tx)
