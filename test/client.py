@@ -10,6 +10,7 @@ import time
 import urllib.parse
 
 PORT = int(os.environ["PORT"])
+PASSWORD = "a password for tests"
 
 
 def start(port):
@@ -62,10 +63,9 @@ def long_name(number):
 
 class Team:
     def __init__(self, name):
-        password = "a password for tests"
-        self.owner = call(None, "POST", "/join", {"name": name, "password": password})[1]["token"]
+        self.owner = call(None, "POST", "/join", {"name": name, "password": PASSWORD})[1]["token"]
         self.path = "/teams/" + call(self.owner, "POST", "/teams", {"name": name})[1]["id"]
-        new_key = {"label": "deploys", "password": password}
+        new_key = {"label": "deploys", "password": PASSWORD}
         self.key = call(self.owner, "POST", f"{self.path}/keys", new_key)[1]["key"]
 
     def store(self, release, windows, service="checkout", port=PORT):
@@ -91,3 +91,15 @@ def psql_command():
 
 def sql(statement):
     return subprocess.check_output(psql_command() + ["-c", statement], text=True).strip()
+
+
+CONNECTIONS = """
+    select count(*) from pg_stat_activity
+    where datname = current_database() and backend_type = 'client backend' and pid <> pg_backend_pid()
+"""
+
+
+def wait_for_no_connections():
+    """A connection may only add to Postgres's statistics as it closes."""
+    while sql(CONNECTIONS) != "0":
+        time.sleep(0.02)

@@ -2,14 +2,8 @@
 # Counts the rows that Postgres reads to answer a request. Unlike a time, that's the same on any
 # machine, and a small archive shows what would take minutes in a large one.
 import contextlib
-import time
 
-from client import PORT, Team, sql, start, window
-
-CONNECTIONS = """
-    select count(*) from pg_stat_activity
-    where datname = current_database() and backend_type = 'client backend' and pid <> pg_backend_pid()
-"""
+from client import PORT, Team, sql, start, wait_for_no_connections, window
 
 ROWS_READ = """
     select seq_tup_read + (select sum(idx_tup_read) from pg_stat_user_indexes where relid = t.relid)
@@ -26,8 +20,7 @@ def server():
     finally:
         running.kill()
         running.wait()
-    while sql(CONNECTIONS) != "0":
-        time.sleep(0.02)
+    wait_for_no_connections()
 
 
 def measure(team, path, **query):
