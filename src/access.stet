@@ -40,7 +40,7 @@ data InTeam { team: Text }
 
 // Whether the database found that the caller is in the team with this id, in one of these roles.
 spec fn was_seated(by: SignedIn<Text>, team_id: Str, team: owned.Tenant, roles: [Role]) -> Bool {
-  any find_seat(_, person, asked) returned (found, membership) {
+  any find_seat(_, person, asked, _) returned (found, membership) {
     identical(person, by)
       and asked == team_id
       and identical(found, team)
@@ -49,12 +49,23 @@ spec fn was_seated(by: SignedIn<Text>, team_id: Str, team: owned.Tenant, roles: 
 }
 
 // It's a function of its own because a claim can't read what `admit_in` returns.
-fn find_seat(edit tx: Tx, by: SignedIn<Text>, team_id: Str) -> (owned.Tenant, Membership) {
-  Seats.admit_in(edit tx, by.owner(), team_id)
+fn find_seat(
+  edit tx: Tx,
+  by: SignedIn<Text>,
+  team_id: Str,
+  lock: Bool,
+) -> (owned.Tenant, Membership) {
+  Seats.admit_in(edit tx, by.owner(), team_id, lock)
 }
 
-fn admit_as(edit tx: Tx, by: SignedIn<Text>, team_id: Str, roles: [Role]) -> owned.Tenant {
-  (team, membership) = find_seat(edit tx, by, team_id)
+fn admit_as(
+  edit tx: Tx,
+  by: SignedIn<Text>,
+  team_id: Str,
+  roles: [Role],
+  lock: Bool = true,
+) -> owned.Tenant {
+  (team, membership) = find_seat(edit tx, by, team_id, lock)
   if not roles.has(membership.role) { fail error.forbidden() }
   team
 }
@@ -68,7 +79,16 @@ pub Pipeline is verbs.Caller<Text> {
   fn admit(take by: SignedIn<Text>, given: InTeam, edit tx: Tx) -> Pipeline {
     claim if succeeds { was_seated(old by, given.team, result.team, [:pipeline]) }
 
-    Pipeline { team: admit_as(edit tx, by, given.team, [:pipeline]) }
+    team = admit_as(edit tx, by, given.team, [:pipeline]) catch error.Error(refusal) {
+      // A key that's in no team has been revoked since it signed in.
+      if refusal.status == 404 and tx.one<Text>("select id from {teams_of(by)}") is none {
+        fail error.new(401, "sign in to do this", code: "bad_key")
+      }
+
+      fail refusal
+    }
+
+    Pipeline { team }
   }
 }
 
@@ -98,6 +118,25 @@ pub Owner is verbs.Caller<Text> {
     team = admit_as(edit tx, by, given.team, [:owner])
     Owner { caller: by, team }
   }
+}
+
+// An owner whose team isn't locked yet, for a change that has to wait for something else first.
+pub check UnlockedOwner { caller: SignedIn<Text>, pub readonly team: owned.Tenant }
+
+pub UnlockedOwner is verbs.Caller<Text> {
+  checks = ["in the team", "engineer", "owner"]
+
+  fn admit(take by: SignedIn<Text>, given: InTeam, edit tx: Tx) -> UnlockedOwner {
+    claim if succeeds { was_seated(old by, given.team, result.team, [:owner]) }
+
+    team = admit_as(edit tx, by, given.team, [:owner], lock: false)
+    UnlockedOwner { caller: by, team }
+  }
+}
+
+// Fails if they're no longer an owner by the time that it's their turn.
+pub fn UnlockedOwner.lock_team(self, edit tx: Tx) -> Owner {
+  Owner.admit(@caller, InTeam { team: @team.id }, edit tx)
 }
 
 // ## Teams and their people

@@ -1,13 +1,14 @@
 // What becomes of someone's keys when they leave a team.
 import sql
+import tasks
 import server/db { Schema }
 import server/scenarios { Reply, as_user }
 import server/test_db
-import ./accounts { account_id, sign_up }
+import ./accounts { account_id, password_of, sign_up }
 import ./database { Migrations }
 import ./invitations { new_code, use_code }
 import ./main { with_server }
-import ./pipeline_keys { new_pipeline }
+import ./pipeline_keys { new_pipeline, request_key, with_key }
 import ./searching { get }
 import ./storing { Archive, Sample, start_archive }
 import ./teams { TestTeam }
@@ -76,6 +77,70 @@ test "an owner who leaves loses their keys for that team alone, and none if they
     refusal = ann.team.owner.delete(ann.team.path_of("ann"))
     expect refusal.status() == 409 and refusal.text_at("error") == "last_owner"
     expect ann.store("v1", [Sample {}]).status() == 201
+  })
+}
+
+test "a key that's made as its maker is removed is either refused or revoked" {
+  with_server(() => {
+    (ann, bob) = ann_and_bob()
+    path = ann.team.path_of("bob")
+    (made, removal) = simulate(
+      only: [],
+      () => tasks.all(
+        () => request_key(bob.team, bob.team.owner, password_of("bob")),
+        () => ann.team.owner.delete(path),
+      ),
+    )
+
+    expect removal.status() == 204
+    expect ann.team.owner.get("{ann.team.path}/keys").int_at("items.size") == 1
+    if made.status() == 404 { return }
+    expect is_bad_key(Archive { team: bob.team, pipeline: with_key(made) }.store("v1", [Sample {}]))
+  })
+}
+
+test "a removal goes through while the person revokes their own key" {
+  with_server(() => {
+    (ann, bob) = ann_and_bob()
+    id = request_key(bob.team, bob.team.owner, password_of("bob")).text_at("id")
+    path = ann.team.path_of("bob")
+    (_, removal) = simulate(
+      only: [],
+      () => tasks.all(
+        () => bob.team.owner.delete("{bob.team.path}/keys/{id}"),
+        () => ann.team.owner.delete(path),
+      ),
+    )
+
+    expect removal.status() == 204
+    expect ann.team.owner.get("{ann.team.path}/keys").int_at("items.size") == 1
+  })
+}
+
+test "when two owners remove each other at once, one stays, and so does their key" {
+  with_server(() => {
+    (ann, bob) = ann_and_bob()
+    (archives, paths) = ([copy ann, copy bob], [ann.team.path_of("bob"), ann.team.path_of("ann")])
+    statuses = simulate(only: [], () => {
+      tasks.map_index(2, i => archives[i].team.owner.delete(paths[i]).status())
+    })
+
+    expect statuses.sorted() == [204, 404]
+    for at, archive in archives {
+      expect archive.store("v1", [Sample {}]).status()
+        == if statuses[at] == 204 { 201 } else { 401 }
+    }
+  })
+}
+
+test "whatever fails, a person and their keys go together" {
+  set_time_limit(5m)
+  with_server(() => {
+    (ann, bob) = ann_and_bob()
+    path = ann.team.path_of("bob")
+    removal = simulate(() => ann.team.owner.delete(path))
+    statuses = (get(bob, "/windows").status(), bob.store("v1", [Sample {}]).status())
+    expect statuses == (404, 401) or (statuses == (200, 201) and removal.end is not :status(204))
   })
 }
 

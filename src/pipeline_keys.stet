@@ -1,5 +1,6 @@
 // The keys that deployment pipelines sign in with. A key works until it's revoked, or the owner who
 // made it leaves the team.
+import error
 import json { Json }
 import server/account
 import server/api_keys_sql { Key }
@@ -49,6 +50,7 @@ fn revoke_key(owner: Owner, edit tx: Tx, id: Str) { api_keys_sql.revoke(edit tx,
 
 pub fn revoke_all_made_by(edit tx: Tx, team: owned.Tenant, person: Str) {
   for id in tx.all<Text>(access.ids_of_keys_made_by(team, person)) {
-    api_keys_sql.revoke(edit tx, team, id)
+    // If the team isn't locked, someone else may have just revoked it.
+    api_keys_sql.revoke(edit tx, team, id) catch error.Error { status: 404, .. } {}
   }
 }

@@ -8,7 +8,7 @@ import server/owned
 import server/row
 import server/row_ids { Id }
 import server/verbs { Verbs }
-import ./access { Engineer, Owner, Person, PersonRole, Role, Teams }
+import ./access { Engineer, Owner, Person, PersonRole, Role, Teams, UnlockedOwner }
 import ./invitations
 import ./pipeline_keys
 
@@ -49,7 +49,13 @@ fn set_role(owner: Owner, edit tx: Tx, id: Str, new: NewRole) {
   check_has_owner(owner, edit tx)
 }
 
-fn remove_person(owner: Owner, edit tx: Tx, id: Str) {
+fn remove_person(unlocked: UnlockedOwner, edit tx: Tx, id: Str) {
+  // A key's write holds the key while it waits for the team. If this took the team first, each busy
+  // key would deadlock with it.
+  pipeline_keys.revoke_all_made_by(edit tx, unlocked.team, id)
+  owner = unlocked.lock_team(edit tx)
+
+  // They may have made another in the meantime.
   pipeline_keys.revoke_all_made_by(edit tx, owner.team, id)
   tx.must_change("delete from {owner.seats()} where who = {id}")
   invitations.cancel_all(owner, edit tx)

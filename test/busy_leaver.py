@@ -18,13 +18,15 @@ def add_owner(team, name):
 
 
 def store_until_refused(team, key, deadline):
-    """Returns how many batches were stored, and the refusal."""
+    """Returns how many batches were stored."""
     for stored in itertools.count():
         assert time.monotonic() < deadline, "the key still works"
         batch = {"service": "checkout", "release": key["id"], "windows": [window(stored)]}
         status, reply = call(key["key"], "POST", f"{team.path}/windows", batch)
         if status != 201:
-            return stored, (status, reply["error"])
+            assert status == 401, reply  # Its code depends on how far the request had got.
+            assert call(key["key"], "POST", f"{team.path}/windows", batch)[1]["error"] == "bad_key"
+            return stored
 
 
 def remove_while_busy(team, name):
@@ -37,9 +39,8 @@ def remove_while_busy(team, name):
         removal = send(team.owner, "DELETE", f"{team.path}/people/{person['id']}").getresponse()
         assert removal.status == 204, removal.status
         once_removed = team.get("/windows/count")[1]["count"]
-        stored, refusals = zip(*(run.result() for run in runs))
-    assert set(refusals) == {(401, "bad_key")}, set(refusals)
-    assert once_removed == before + sum(stored) == team.get("/windows/count")[1]["count"]
+        stored = sum(run.result() for run in runs)
+    assert once_removed == before + stored == team.get("/windows/count")[1]["count"]
     assert len(team.all("/keys")) == 1
 
 
