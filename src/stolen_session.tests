@@ -1,0 +1,88 @@
+// What someone can do with an owner's session, if they don't have the password.
+import json
+import tasks
+import server/scenarios { Reply }
+import server/test_db
+import ./access { Role }
+import ./accounts { password_of, sign_up }
+import ./invitations { new_code, use_code }
+import ./leaving { ann_and_bob }
+import ./main { with_server }
+import ./pipeline_keys { request_key }
+import ./teams { TestTeam }
+
+with scenarios
+
+fn grant(role: Role, password: Str?) -> Text {
+  body = json.object().put("role", role)
+  if password is some(given) { body.put("password", given).finish() } else { body.finish() }
+}
+
+fn lacks_password(reply: Reply) -> Bool {
+  reply.status() == 400 and reply.text_at("field") == "password"
+}
+
+fn is_bad_password(reply: Reply) -> Bool {
+  reply.status() == 403 and reply.text_at("error") == "bad_password"
+}
+
+fn roles(team: TestTeam) -> List<Text> {
+  people = team.owner.get("{team.path}/people")
+  List.filled_by(people.int_at("items.size"), i => people.text_at("items.{i}.role"))
+}
+
+test "an invitation takes the owner's password, whatever its role" {
+  with_server(() => {
+    (team, role) = (ann_and_bob().0.team, each(Role.owner, Role.engineer))
+    path: Text = "{team.path}/invitations"
+    expect lacks_password(team.owner.post(path, grant(role, none)))
+    expect is_bad_password(team.owner.post(path, grant(role, "a-wrong-password")))
+    expect test_db.rows("select role from invitation").is_empty()
+
+    made = team.owner.post(path, grant(role, password_of("ann")))
+    expect made.status() == 201
+    expect use_code(sign_up("cy"), made.text_at("code")).status() == 200
+    expect use_code(sign_up("di"), made.text_at("code")).status() == 404
+    expect roles(team) == ["owner", "owner", role.name]
+  })
+}
+
+test "a change of role takes the caller's own password, and changes nothing without it" {
+  with_server(() => {
+    team = ann_and_bob().0.team
+    (code, path) = (new_code(team), team.path_of("bob"))
+    for role in [Role.engineer, :owner] {
+      expect lacks_password(team.owner.put(path, grant(role, none)))
+      expect is_bad_password(team.owner.put(path, grant(role, password_of("bob"))))
+    }
+
+    expect roles(team) == ["owner", "owner"]
+    expect use_code(sign_up("cy"), code).status() == 200
+    expect team.owner.put(path, grant(:engineer, password_of("ann"))).status() == 204
+    expect roles(team) == ["owner", "engineer", "engineer"]
+  })
+}
+
+type Grant = key | invitation | role
+
+fn attempt(team: TestTeam, seat: Str, what: Grant, password: Str) -> Reply {
+  match what {
+    :key => request_key(team, team.owner, password)
+    :invitation => team.owner.post("{team.path}/invitations", grant(:owner, password))
+    :role => team.owner.put(seat, grant(:owner, password))
+  }
+}
+
+test "wrong guesses on any of the three routes slow down the next guesses on all of them" {
+  with_server(() => {
+    team = ann_and_bob().0.team
+    (seat, first, then) = (team.path_of("bob"), each(Grant.all), each(Grant.all))
+    for _ in 0..5 {
+      expect is_bad_password(attempt(team, seat, first, "a-wrong-password"))
+    }
+
+    // From here on there's one guess every 30 s, and a request only waits for so long.
+    statuses = tasks.map_index(6, _ => attempt(team, seat, then, "a-wrong-password").status())
+    expect statuses.sorted() == [403, 403, 429, 429, 429, 429]
+  })
+}
