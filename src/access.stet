@@ -6,10 +6,12 @@ import json { Json }
 import sha256
 import sql { Row }
 import uuid
+import server/account
 import server/api_keys_sql
 import server/auth
 import server/db { Tx }
 import server/http { SignedIn }
+import server/members
 import server/members_sql
 import server/owned
 import server/row_ids
@@ -139,6 +141,27 @@ pub fn UnlockedOwner.lock_team(self, edit tx: Tx) -> Owner {
   Owner.admit(@caller, InTeam { team: @team.id }, edit tx)
 }
 
+// Something that an owner asked for, along with their password. It takes one of these to give
+// anyone a place, a role or a key in a team, since those outlast a session that has been stolen.
+pub type Confirmed<T> { pub readonly value: T }
+
+// Call this on a route under `members.slow`.
+pub fn Owner.confirm<T: Owned>(
+  self,
+  request: http.Request,
+  password: account.Password,
+  take value: T,
+) -> Confirmed<T> {
+  claim if succeeds {
+    any members.confirm_caller<members_sql.Accounts>(_, by, _, _, grace) returned _ {
+      identical(by, @caller) and grace == 0s
+    }
+  }
+
+  members.confirm_caller(request, @caller, password, database.accounts)
+  Confirmed { value }
+}
+
 // ## Teams and their people
 
 pub type Teams {}
@@ -174,11 +197,25 @@ pub fn Engineer.people(self) -> sql.Rows<Person> {
 }
 
 // Keys have seats in the team too, which this leaves out.
-pub fn Owner.seats(self) -> sql.Writable<Seats> {
+fn Owner.seats(self) -> sql.Writable<Seats> {
   Seats.writable(@team).where("role <> {Role.pipeline}")
 }
 
-pub fn Owner.pipeline_rights(self) -> api_keys_sql.Rights {
+pub data RoleChange { person: Text, role: PersonRole }
+
+pub fn Owner.set_role(self, change: Confirmed<RoleChange>) -> sql.Statement {
+  "update {@seats()} set role = {change.value.role} where who = {change.value.person}"
+}
+
+pub fn Owner.remove(self, person: Str) -> sql.Statement {
+  "delete from {@seats()} where who = {person}"
+}
+
+pub fn Owner.any_owner(self) -> sql.Statement<Text> {
+  "select who from {@seats()} where role = {Role.owner} limit 1"
+}
+
+pub fn Owner.pipeline_rights<T>(self, _: Confirmed<T>) -> api_keys_sql.Rights {
   api_keys_sql.tenant_key_rights(@team, Role.pipeline.name, Role.all.map(role => role.name))
 }
 
@@ -201,7 +238,13 @@ Invitations is tables.OfTenant {
   tenant_column = "team"
 }
 
-pub fn Owner.invitations(self) -> sql.Writable<Invitations> { Invitations.writable(@team) }
+pub fn Owner.invitations(self, _: Confirmed<PersonRole>) -> sql.Writable<Invitations> {
+  Invitations.writable(@team)
+}
+
+pub fn Owner.cancel_invitations(self) -> sql.Statement {
+  "delete from {Invitations.writable(@team)}"
+}
 
 // Spends the invitation that has this code, and gives the caller its role in its team.
 pub fn join_team(edit tx: Tx, person: SignedIn<Text>, code: Str) -> row_ids.Id<Teams> {

@@ -39,4 +39,4 @@ fn accept(person: SignedIn<Text>, edit tx: Tx, invitation: Invitation) -> Joined
 
 // Call this when anyone's access changes, so that they can't get it back with a code that they
 // kept.
-pub fn cancel_all(owner: Owner, edit tx: Tx) { tx.execute("delete from {owner.invitations()}") }
+pub fn cancel_all(owner: Owner, edit tx: Tx) { tx.execute(owner.cancel_invitations()) }

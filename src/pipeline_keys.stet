@@ -11,7 +11,7 @@ import server/members
 import server/members_sql
 import server/owned
 import server/verbs { Verbs }
-import ./access { Owner }
+import ./access { Confirmed, Owner }
 import ./database { accounts }
 
 pub fn add_routes(edit router: http.Router<Text>) {
@@ -27,17 +27,21 @@ type Label = Text where 1 <= it.char_count() <= 200
 
 data NewKey is Json { label: Label, password: account.Password }
 
-// A key outlasts the session that made it, so a stolen session alone mustn't be able to make one.
-fn confirm_password(owner: Owner, _: http.CallKey, request: Request, new: NewKey) -> Label {
-  members.confirm_caller(request, owner.caller, new.password, accounts)
-  new.label
+fn confirm_password(
+  owner: Owner,
+  _: http.CallKey,
+  request: Request,
+  new: NewKey,
+) -> Confirmed<Label> {
+  owner.confirm(request, new.password, new.label)
 }
 
 // Only the key's hash is stored, so this is the one time that it's shown.
-fn add_key(owner: Owner, edit tx: Tx, label: Label) -> Response {
+fn add_key(owner: Owner, edit tx: Tx, label: Confirmed<Label>) -> Response {
   token = auth.new_prefixed_token("key_")
   options = api_keys_sql.Options { sessions: accounts.sessions() }
-  key = api_keys_sql.add(edit tx, owner.caller, label, token, options, owner.pipeline_rights())
+  rights = owner.pipeline_rights(label)
+  key = api_keys_sql.add(edit tx, owner.caller, label.value, token, options, rights)
   tx.must_change(owner.record_as_maker(key.id))
   http.json(201, json.encode(key)).with_token("key", token)
 }

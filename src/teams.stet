@@ -8,7 +8,7 @@ import server/owned
 import server/row
 import server/row_ids { Id }
 import server/verbs { Verbs }
-import ./access { Engineer, Owner, Person, PersonRole, Role, Teams, UnlockedOwner }
+import ./access { Engineer, Owner, Person, PersonRole, Teams, UnlockedOwner }
 import ./invitations
 import ./pipeline_keys
 
@@ -44,7 +44,7 @@ fn list_people(engineer: Engineer, edit tx: Tx, paging: owned.Wanted<100>) -> Pa
 data NewRole is Json { role: PersonRole }
 
 fn set_role(owner: Owner, edit tx: Tx, id: Str, new: NewRole) {
-  tx.must_change("update {owner.seats()} set role = {new.role} where who = {id}")
+  tx.must_change(owner.set_role(id, new.role))
   invitations.cancel_all(owner, edit tx)
   check_has_owner(owner, edit tx)
 }
@@ -57,14 +57,14 @@ fn remove_person(unlocked: UnlockedOwner, edit tx: Tx, id: Str) {
 
   // They may have made another in the meantime.
   pipeline_keys.revoke_all_made_by(edit tx, owner.team, id)
-  tx.must_change("delete from {owner.seats()} where who = {id}")
+  tx.must_change(owner.remove(id))
   invitations.cancel_all(owner, edit tx)
   check_has_owner(owner, edit tx)
 }
 
 // The team is locked, so two owners who leave at once can't each count on the other.
 fn check_has_owner(owner: Owner, edit tx: Tx) {
-  if tx.one<Text>("select who from {owner.seats()} where role = {Role.owner} limit 1") is none {
+  if tx.one<Text>(owner.any_owner()) is none {
     fail error.conflict("A team needs at least one owner.", code: "last_owner")
   }
 }

@@ -1,5 +1,6 @@
 import tasks
 import server/scenarios { Reply, TestClient, anonymous }
+import ./access { Role }
 import ./accounts { account_id, sign_up }
 import ./invitations { new_code, use_code }
 import ./main { with_server }
