@@ -3,7 +3,7 @@
 ## Open questions
 - **May the time that a search takes hint at another team's names?** It does now. Postgres plans from every team's statistics, so a team with many windows can guess a service, release or metric and see whether it's common elsewhere, though not whose it is. One such search took 60 to 170 ms, against 10 ms for a name that nobody has. Planning without the filter's values (`plan_cache_mode = force_generic_plan`) hides that, but took some ordinary searches of 500,000 windows from 0.02 s to over a second. A database for each team would avoid both.
 - **Should anyone be able to join?** Here anyone who can reach the server may make accounts and any number of teams. So the limits only stop accidents: each new team has a fresh quota, and slow searches from four accounts can still hold up every team. The alternative is to join by invitation only.
-- **Should inviting or promoting someone take the owner's password?** Here only making a key does. So whoever steals an owner's session can invite an account of their own as an owner, and make keys with that. A new password doesn't cancel their invitation.
+- **Should the upgrade cancel invitations that were made without a password?** The ticket asks for old keys to stop, and says nothing of old invitations, so here they work out their week. One that a stolen session made before the upgrade could still be accepted in that time, in spite of rule 7. Setting anyone's role cancels a team's.
 - **Should a search refuse parameters that it doesn't know?** Here they're ignored, so `?service=checkout`, or a misspelled `filter`, returns all of the team's windows without warning.
 - **Can a canary be compared with its own release?** The spec compares a canary with "the old version", but doesn't repeat that where it lists what the baseline must match. Here a release is one version, and its own baseline windows are passed over, since comparing a version with itself would hide a regression. So one of those may lie between a canary and its baseline.
 - **What makes a window a baseline?** The pipeline says so, window by window. So a release has canary windows while it's on trial, and baseline windows once it's the old version. Release names are never ranked, and an earlier canary window is never used as a baseline.
@@ -16,6 +16,7 @@
 4. Two windows of one release and metric never overlap, even if pipelines store them at the same moment.
 5. Nobody outside my team sees or changes its windows. Once someone is out of it, neither they nor any key that they made can. My searches, counts and pages come out as if other teams' services didn't exist.
 6. Windows that my pipeline was told are stored stay stored, once each, until an owner deletes them. If it was refused, none of that batch is stored.
+7. A session alone, without its password, can never give anyone a place, a role or a key in my team.
 
 ## Other rules
 - A window includes its start and not its end, so two may touch. An overlap gets 409 `overlap`, whatever the windows' kinds or mixes, and so does the same window sent again without an idempotency key.
@@ -32,7 +33,9 @@
 - In a filter, `contains`, `starts_with` and `like` ignore the case of ASCII letters. A `like` has `%` for any run of characters and `_` for one, and no escape.
 - Anyone who can reach the server may join and start teams. Someone outside a team gets 404 from its routes, and someone whose role is too low gets 403.
 - A pipeline's key only stores windows, and a person's session never does. Either gets 401 on the other's routes.
-- A key is shown once, and making one takes the owner's password. It works until it's revoked.
+- Making a key, inviting someone and setting a role each take the caller's own `password`, whatever the role. Removing someone doesn't. A missing one gets 400 and a wrong one 403 `bad_password`, and neither changes anything. After five wrong guesses on any of those routes, there's one every 30 s, and the rest wait or get 429.
+- The reply to a request that has a password isn't kept. So a change of role that's repeated under its `Idempotency-Key` gets 409 `already_done`.
+- A key is shown once, and works until it's revoked.
 - Removing a person revokes every key that they made for that team, in the same step, whatever their role is by then, and even if they remove themselves. Those keys stay revoked if they rejoin, and the windows that the keys stored remain. A change of role revokes nothing, and nor does a removal that's refused.
 - An invitation works once, for whoever has its code, within a week. Removing anyone or setting their role cancels the team's open invitations.
 - Only an owner can remove someone, so an engineer can't leave alone.

@@ -22,7 +22,7 @@ fn set_up_team(name: Str) -> Customer {
   archive = start_archive(name)
   team = archive.team
   engineer = team.add_person("{name}-engineer", :engineer)
-  _ = team.owner.put(team.path_of("{name}-engineer"), `{"role":"engineer"}`)
+  _ = team.set_role("{name}-engineer", :engineer)
   _ = sign_up("{name}-spare").post(
     "/password",
     "password={password_of("{name}-spare")}&new_password=a-better-password",

@@ -3,13 +3,12 @@ import server/scenarios { Reply, TestClient, day, move_clock }
 import ./access { Role }
 import ./accounts { sign_up }
 import ./main { with_server }
-import ./teams { TestTeam, start_team }
+import ./teams { TestTeam, grant_by, start_team }
 
 with scenarios
 
 pub fn new_code(team: TestTeam, role: Role = :engineer) -> Text {
-  team.owner.post("{team.path}/invitations", json.object().put("role", role).finish())
-    .text_at("code")
+  team.owner.post("{team.path}/invitations", grant_by(team.owner.name, role)).text_at("code")
 }
 
 pub fn use_code(person: TestClient, code: Str) -> Reply {

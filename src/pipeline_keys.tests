@@ -1,7 +1,7 @@
 import server/scenarios { Reply, TestClient, as_user }
 import ./accounts { password_of }
 import ./main { with_server }
-import ./teams { TestTeam, start_team }
+import ./teams { TestTeam, grant_by, start_team }
 
 with scenarios
 
@@ -48,7 +48,7 @@ test "a key isn't a person, and a person can't be a pipeline" {
     expect team.owner.get("{team.path}/people").int_at("items.size") == 1
 
     seat = "{team.path}/people/key:{made.text_at("id")}"
-    expect team.owner.put(seat, `{"role":"owner"}`).status() == 404
-    expect team.owner.put(team.path_of("ann"), `{"role":"pipeline"}`).status() == 400
+    expect team.owner.put(seat, grant_by("ann", :owner)).status() == 404
+    expect team.set_role("ann", :pipeline).status() == 400
   })
 }

@@ -9,6 +9,7 @@ import ./model { Kept, fill, pick, random_batch, send, with_ids }
 import ./search_model { RandomSearch }
 import ./searching { get }
 import ./storing { Archive, Sample, start_archive }
+import ./teams { grant_by }
 
 with scenarios
 
@@ -49,6 +50,8 @@ test "no route, refusal or reply to a store tells an outsider that a team has wi
       // two_worlds can't make up arguments for these.
       for outsider in outsiders {
         _ = outsider.delete("{ours.team.path}/people/nobody")
+        _ = outsider.put("{ours.team.path}/people/nobody", grant_by("ann", :engineer))
+        _ = outsider.post("{ours.team.path}/invitations", grant_by("ann", :engineer))
         _ = outsider.post(
           "/password",
           "password=a-wrong-password&new_password=a-better-password",

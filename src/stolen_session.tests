@@ -86,3 +86,37 @@ test "wrong guesses on any of the three routes slow down the next guesses on all
     expect statuses.sorted() == [403, 403, 429, 429, 429, 429]
   })
 }
+
+test "an invitation that's made as its owner is removed doesn't let them back in" {
+  with_server(() => {
+    (ann, bob) = ann_and_bob()
+    path = ann.team.path_of("bob")
+    (made, removal) = simulate(
+      only: [],
+      () => tasks.all(
+        () => attempt(bob.team, path, :invitation, password_of("bob")),
+        () => ann.team.owner.delete(path),
+      ),
+    )
+
+    expect removal.status() == 204
+    if made.status() != 404 {
+      expect use_code(bob.team.owner, made.text_at("code")).status() == 404
+    }
+  })
+}
+
+test "repeating a change of role under its idempotency key doesn't make it again" {
+  with_server(() => {
+    team = ann_and_bob().0.team
+    retrying = TestTeam { path: team.path, owner: team.owner.with_header("idempotency-key", "1") }
+    expect retrying.set_role("bob", :owner).status() == 204
+    expect team.set_role("bob", :engineer).status() == 204
+    for password in [password_of("ann"), "a-wrong-password"] {
+      expect attempt(retrying, team.path_of("bob"), :role, password).text_at("error")
+        == "already_done"
+    }
+
+    expect roles(team) == ["owner", "engineer"]
+  })
+}

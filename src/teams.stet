@@ -2,13 +2,15 @@
 import error
 import json { Json }
 import sql { Row }
+import server/account
 import server/db { Page, Tx }
-import server/http { Created, SignedIn }
+import server/http { Created, Request, SignedIn }
+import server/members
 import server/owned
 import server/row
 import server/row_ids { Id }
 import server/verbs { Verbs }
-import ./access { Engineer, Owner, Person, PersonRole, Teams, UnlockedOwner }
+import ./access { Confirmed, Engineer, Owner, Person, PersonRole, RoleChange, Teams, UnlockedOwner }
 import ./invitations
 import ./pipeline_keys
 
@@ -16,7 +18,10 @@ pub fn add_routes(edit router: http.Router<Text>) {
   router.change("POST /teams", add_team)
   router.read("GET /teams", list_teams)
   router.query("GET /teams/:team/people", list_people)
-  router.change("PUT /teams/:team/people/:id", set_role)
+  router.with(members.slow, group => {
+    group.change_after("PUT /teams/:team/people/:id", confirm_password, set_role)
+  })
+
   router.change("DELETE /teams/:team/people/:id", remove_person)
 }
 
@@ -41,10 +46,20 @@ fn list_people(engineer: Engineer, edit tx: Tx, paging: owned.Wanted<100>) -> Pa
   tx.page<Person>(engineer.people(), "name", paging.page())
 }
 
-data NewRole is Json { role: PersonRole }
+data NewRole is Json { role: PersonRole, password: account.Password }
 
-fn set_role(owner: Owner, edit tx: Tx, id: Str, new: NewRole) {
-  tx.must_change(owner.set_role(id, new.role))
+fn confirm_password(
+  owner: Owner,
+  _: http.CallKey,
+  request: Request,
+  id: Str,
+  new: NewRole,
+) -> Confirmed<RoleChange> {
+  owner.confirm(request, new.password, RoleChange { person: id, role: new.role })
+}
+
+fn set_role(owner: Owner, edit tx: Tx, change: Confirmed<RoleChange>) {
+  tx.must_change(owner.set_role(change))
   invitations.cancel_all(owner, edit tx)
   check_has_owner(owner, edit tx)
 }

@@ -1,7 +1,7 @@
 import tasks
 import server/scenarios { Reply, TestClient, anonymous }
 import ./access { Role }
-import ./accounts { account_id, sign_up }
+import ./accounts { account_id, password_of, sign_up }
 import ./invitations { new_code, use_code }
 import ./main { with_server }
 
@@ -24,8 +24,13 @@ pub fn TestTeam.add_person(self, name: Str, role: Role) -> TestClient {
   person
 }
 
+// Returns the body that this person sends to give someone a role.
+pub fn grant_by(name: Str, role: Role) -> Text {
+  json.object().put("role", role).put("password", password_of(name)).finish()
+}
+
 pub fn TestTeam.set_role(self, name: Str, role: Role) -> Reply {
-  @owner.put(@path_of(name), json.object().put("role", role).finish())
+  @owner.put(@path_of(name), grant_by(@owner.name, role))
 }
 
 test "anyone who has joined can start a team, under any name" {
@@ -56,15 +61,15 @@ test "only an owner changes who is in the team" {
   with_server(() => {
     team = start_team("ann")
     bo = team.add_person("bo", :engineer)
-    expect bo.put(team.path_of("bo"), `{"role":"owner"}`).status() == 403
+    expect bo.put(team.path_of("bo"), grant_by("bo", :owner)).status() == 403
     expect bo.delete(team.path_of("ann")).status() == 403
-    expect sign_up("cy").put(team.path_of("cy"), `{"role":"owner"}`).status() == 404
-    expect team.owner.put("{team.path}/people/nobody", `{"role":"owner"}`).status() == 404
-    expect team.owner.put(team.path_of("cy"), `{"role":"owner"}`).status() == 404
+    expect sign_up("cy").put(team.path_of("cy"), grant_by("cy", :owner)).status() == 404
+    expect team.owner.put("{team.path}/people/nobody", grant_by("ann", :owner)).status() == 404
+    expect team.set_role("cy", :owner).status() == 404
     expect team.owner.delete(team.path_of("cy")).status() == 404
 
-    expect bo.post("{team.path}/invitations", `{"role":"owner"}`).status() == 403
-    expect team.owner.put(team.path_of("bo"), `{"role":"owner"}`).status() == 204
+    expect bo.post("{team.path}/invitations", grant_by("bo", :owner)).status() == 403
+    expect team.set_role("bo", :owner).status() == 204
     expect bo.delete(team.path_of("ann")).status() == 204
   })
 }
@@ -72,7 +77,7 @@ test "only an owner changes who is in the team" {
 test "the last owner can't step down" {
   with_server(() => {
     team = start_team("ann")
-    expect team.owner.put(team.path_of("ann"), `{"role":"engineer"}`).status() == 409
+    expect team.set_role("ann", :engineer).status() == 409
     expect team.owner.delete(team.path_of("ann")).text_at("error") == "last_owner"
   })
 }

@@ -12,7 +12,8 @@ KEYS = 40
 
 def add_owner(team, name):
     person = call(None, "POST", "/join", {"name": name, "password": PASSWORD})[1]
-    invitation = call(team.owner, "POST", f"{team.path}/invitations", {"role": "owner"})[1]
+    grant = {"role": "owner", "password": PASSWORD}
+    invitation = call(team.owner, "POST", f"{team.path}/invitations", grant)[1]
     assert call(person["token"], "POST", "/invitations/accept", invitation)[0] == 200
     return person
 
