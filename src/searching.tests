@@ -1,5 +1,6 @@
-import server/scenarios { Reply, kill, start }
+import server/scenarios { Reply, anonymous, kill, start }
 import server/test_db
+import ./accounts { sign_up }
 import ./main { with_server }
 import ./storing { Archive, Sample, start_archive }
 
@@ -91,6 +92,48 @@ test "a search that makes no sense is refused" {
 
     expect get(archive, "/windows", sort: "team").status() == 400
     expect get(archive, "/windows", more: "&after=nonsense").status() == 400
+  })
+}
+
+fn refuses_parameter(reply: Reply, name: Str) -> Bool {
+  reply.status() == 400
+    and reply.text_at("message")
+      == "{name}: isn't a parameter of a search, which takes only filter, sort, limit and after"
+}
+
+test "a search refuses a parameter that it doesn't know, and names it" {
+  with_server(() => {
+    archive = start_archive("ann")
+    _ = archive.store("v1", [Sample {}, Sample { minute: 10 }])
+    _ = archive.store("v1", [Sample {}], service: "search")
+    for more in ["", "&limit=1", "&limit=many&after=nonsense"] {
+      expect get(archive, "/windows/count", `service = "checkout"`, "", more).int_at("count") == 2
+    }
+
+    (ann, path) = (archive.team.owner, archive.team.path)
+    for (target, name) in [
+      ("/windows/count?service=checkout", "service"),
+      ("/windows?fitler=", "fitler"),
+      ("/windows?Sort=id", "Sort"),
+      ("/comparisons?limit=5&release=v3", "release"),
+      ("/comparisons?limit=0&release", "release"),
+    ] {
+      expect refuses_parameter(ann.get("{path}{target}"), name)
+    }
+
+    expect ann.get("{path}/windows?filter=&sort=&after=").int_at("items.size") == 3
+  })
+}
+
+test "a stranger's search gets 401 or 404, whatever its parameters" {
+  with_server(() => {
+    (archive, outsider) = (start_archive("ann"), sign_up("bo"))
+    for route in ["windows", "windows/count", "comparisons"] {
+      target: Text = "{archive.team.path}/{route}?service=checkout"
+      expect outsider.get(target).status() == 404
+      expect anonymous().get(target).status() == 401
+      expect archive.pipeline.get(target).status() == 401
+    }
   })
 }
 
