@@ -1,7 +1,9 @@
+import random { Rng }
 import server/scenarios { Reply, anonymous, kill, start }
 import server/test_db
 import ./accounts { sign_up }
 import ./main { with_server }
+import ./model { pick }
 import ./storing { Archive, Sample, start_archive }
 
 with scenarios
@@ -122,6 +124,70 @@ test "a search refuses a parameter that it doesn't know, and names it" {
     }
 
     expect ann.get("{path}/windows?filter=&sort=&after=").int_at("items.size") == 3
+  })
+}
+
+// Each of these changes the lists that are found below, so none can be ignored unnoticed.
+const known: List<(Text, Text)> = [
+  ("filter", `release = "v1"`),
+  ("sort", "-starts_at"),
+  ("limit", "1"),
+]
+
+// Escapes some of the bytes that needn't be, as a client may.
+fn spelled(text: Str, edit rng: Rng) -> Text {
+  var spelling = ""
+  for byte in text.bytes {
+    if byte.is_letter() and rng.chance(0.8) {
+      spelling.add("{Char(byte)}")
+    } else {
+      spelling.add("%{byte.hex(2)}")
+    }
+  }
+
+  spelling
+}
+
+fn query_of(pairs: [(Text, Text)], edit rng: Rng) -> Text {
+  pairs.map(((name, value)) => "{spelled(name, edit rng)}={spelled(value, edit rng)}").join("&")
+}
+
+type Word = Text where it.size <= 40
+
+test "every parameter of a search is either obeyed or refused by name" (word: Word, seed: u32) {
+  with_server(() => {
+    archive = start_archive("ann")
+    canaries = [0, 10].map(minute => Sample { minute, kind: :canary })
+    _ = archive.store("v1", canaries)
+    _ = archive.store("v2", [Sample { minute: 20, kind: :canary }])
+
+    var rng = random.new(seed)
+    real = pick(edit rng, ["filter", "sort", "limit", "after"])
+    names: List<Text> = [
+      word,
+      "{real}{word}",
+      "{word}{real}",
+      real.upper_ascii(),
+      real[1..],
+      "{real}[]",
+      "{real}.x",
+      pick(edit rng, ["team", "id", "service", "release", "metric", "kind", "starts_at"]),
+    ]
+
+    for route in ["/windows", "/windows/count", "/comparisons"] {
+      path: Text = "{archive.team.path}{route}"
+      plain = get(archive, route, known[0].1, known[1].1, "&limit=1")
+      expect plain.status() == 200
+      expect archive.team.owner.get("{path}?{query_of(known, edit rng)}").body == plain.body
+
+      for name in names.filter(each => each is not "filter" | "sort" | "limit" | "after" | "") {
+        var pairs = known.filter(_ => rng.chance(0.5))
+        pairs.insert(rng.below(pairs.size + 1), (name, pick(edit rng, [copy word, "", "1"])))
+        expect refuses_parameter(archive.team.owner.get("{path}?{query_of(pairs, edit rng)}"), name)
+      }
+
+      expect archive.team.owner.get("{path}?={spelled(word, edit rng)}").status() == 400
+    }
   })
 }
 
