@@ -4,7 +4,6 @@
 - **May the time that a search takes hint at another team's names?** It does now. Postgres plans from every team's statistics, so a team with many windows can guess a service, release or metric and see whether it's common elsewhere, though not whose it is. One such search took 60 to 170 ms, against 10 ms for a name that nobody has. Planning without the filter's values (`plan_cache_mode = force_generic_plan`) hides that, but took some ordinary searches of 500,000 windows from 0.02 s to over a second. A database for each team would avoid both.
 - **Should anyone be able to join?** Here anyone who can reach the server may make accounts and any number of teams. So the limits only stop accidents: each new team has a fresh quota, and slow searches from four accounts can still hold up every team. The alternative is to join by invitation only.
 - **Should the upgrade cancel invitations that were made without a password?** The ticket asks for old keys to stop, and says nothing of old invitations, so here they work out their week. One that a stolen session made before the upgrade could still be accepted in that time, in spite of rule 7. Setting anyone's role cancels a team's.
-- **Should a search refuse parameters that it doesn't know?** Here they're ignored, so `?service=checkout`, or a misspelled `filter`, returns all of the team's windows without warning.
 - **Can a canary be compared with its own release?** The spec compares a canary with "the old version", but doesn't repeat that where it lists what the baseline must match. Here a release is one version, and its own baseline windows are passed over, since comparing a version with itself would hide a regression. So one of those may lie between a canary and its baseline.
 - **What makes a window a baseline?** The pipeline says so, window by window. So a release has canary windows while it's on trial, and baseline windows once it's the old version. Release names are never ranked, and an earlier canary window is never used as a baseline.
 - **Which of two equally near baselines wins?** The spec doesn't say. Here it's the one whose release name sorts last by bytes, so the order of arrival doesn't matter.
@@ -17,6 +16,7 @@
 5. Nobody outside my team sees or changes its windows. Once someone is out of it, neither they nor any key that they made can. My searches, counts and pages come out as if other teams' services didn't exist.
 6. Windows that my pipeline was told are stored stay stored, once each, until an owner deletes them. If it was refused, none of that batch is stored.
 7. A session alone, without its password, can never give anyone a place, a role or a key in my team.
+8. A search never ignores a parameter that it doesn't know.
 
 ## Other rules
 - A window includes its start and not its end, so two may touch. An overlap gets 409 `overlap`, whatever the windows' kinds or mixes, and so does the same window sent again without an idempotency key.
@@ -28,6 +28,7 @@
 - Asking for the comparison of a baseline window gets 404 `not_a_canary`.
 - A service or a release exists by having windows. Its name belongs to the team, so two teams may each have a "checkout".
 - Names in a window have 1 to 200 bytes, with no control characters and no space at either end, in ASCII or beyond it. They're matched exactly and sorted by bytes, so v10 comes before v9.
+- A search that has several unknown parameters is refused for the first. A caller who would get 401, or 404 for being outside the team, still gets that.
 - Windows that a sort leaves tied are ordered by `id`, in the direction of the sort's last field.
 - A filter or a sort sees `mix` and `figures` as a reply writes them, as in `{"read":80.00,"write":20.00}`.
 - In a filter, `contains`, `starts_with` and `like` ignore the case of ASCII letters. A `like` has `%` for any run of characters and `_` for one, and no escape.

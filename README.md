@@ -65,6 +65,8 @@ These are under `/teams/:team`. An owner can do all that an engineer can.
 
 A search takes a `filter`, such as `metric in ("errors", "latency_ms") and starts_at >= 2027-01-07T09:00:00Z`, and a `sort`, such as `service,-starts_at`. Both can use `id`, `service`, `release`, `metric`, `kind`, `starts_at`, `ends_at` and `length_seconds`, and `mix` and `figures` as JSON text. A filter has `=`, `!=`, `<`, `<=`, `>`, `>=`, `in`, `contains`, `starts_with`, `like`, `and`, `or` and `not`. The default order is by `starts_at`.
 
+`GET /windows`, `GET /windows/count` and `GET /comparisons` take only `filter`, `sort`, `limit` and `after`, and the count ignores the last two. Any other parameter, even an empty one, gets 400 with a message that names it. So to find one service, write `filter=service = "checkout"`, and not `service=checkout`.
+
 A list has up to 100 `items`, or fewer if you pass a `limit`. Pass its `next` as `after` to get the following page. An error has an `error` code and a `message`. To retry a batch safely, send the same `Idempotency-Key` header within a day.
 
 ## What's proved, and what's tested
@@ -85,6 +87,7 @@ A proof sees what the server asks the database, but not which rows a statement r
 **Only tested:**
 - **Against a plain list of windows,** with times that differ by a microsecond and results of several pages: the database's search for the nearest baseline, overlaps, quotas, reading windows back, and random filters, sorts, counts and pages. Filters and sorts on `mix` and `figures` only have a few examples.
 - **Against a plain list of people and keys:** who gets into a team after random invitations, changes of role, removals and revocations.
+- **With random names and escapes:** that a search refuses each parameter that it doesn't know.
 - **That no reply depends on another team's windows.** One scene is played with and without them, and then every route is tried and its replies compared byte for byte, including refusals and stores. Random requests are compared in the same way, apart from new ids and the date header. How long a reply takes does depend on other teams, and can hint at their names (see NOTES.md).
 - **On the built server,** by scripts that need `psql`: that a search or a page of comparisons reads only a few times as many rows as its team has, even beside a much larger team; and that one person's slow reads don't hold up other teams.
 - **By examples and simulations:** that every route keeps roles apart; that a batch is stored whole and once, through crashes and races; and names, accounts, invitations and keys.

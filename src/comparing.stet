@@ -9,7 +9,7 @@ import server/http
 import server/verbs { Verbs }
 import ./access { Engineer }
 import ./pairing { Comparison }
-import ./searching { Paging, Search }
+import ./searching { Paging, Search, Understood }
 import ./window { Kind, Window }
 
 pub fn add_routes(edit router: http.Router<Text>) {
@@ -21,6 +21,7 @@ pub fn add_routes(edit router: http.Router<Text>) {
 fn list_comparisons(
   engineer: Engineer,
   edit tx: Tx,
+  understood: Understood,
   search: Search,
   paging: Paging,
 ) -> Page<Comparison> {
@@ -39,7 +40,7 @@ fn list_comparisons(
   }
 
   is_canary = filters.compare("kind", :equal, :text(Kind.canary.name))
-  page = search.query(engineer, is_canary).page_in<Window>(edit tx, paging.page())
+  page = search.query(understood, engineer, is_canary).page_in<Window>(edit tx, paging.page())
   candidates = nearest_baselines(engineer, edit tx, page.items.map(canary => canary.id))
   Page { items: page.items.map(canary => pairing.compare(canary, candidates)), next: page.next }
 }

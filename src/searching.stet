@@ -3,6 +3,7 @@ import error
 import filters { Filter }
 import json { Json }
 import sql
+import url
 import uuid { Uuid }
 import server/db { Page, Tx }
 import server/db_query { Query, column }
@@ -22,8 +23,37 @@ pub fn add_routes(edit router: http.Router<Text>) {
 pub data Search is http.Query { filter: Text = "", sort: Text = "" }
 pub type Paging = owned.Wanted<100>
 
+// Shows that the query string has only the parameters above. The library would ignore any other, so
+// a mistyped search would answer another question. A handler takes this before those two, so that
+// the refusal names the unknown parameter whatever else is wrong.
+pub check Understood {}
+
+pub Understood is http.Input {
+  source = :request
+
+  fn read(request: http.Request, _name: Str) -> Understood {
+    (_, query) = request.target().cut('?')
+    for given in url.parse_query(query else "") {
+      if given.name is "filter" | "sort" | "limit" | "after" { continue }
+      fail error.with_field(
+        error.bad_request(
+          "isn't a parameter of a search, which takes only filter, sort, limit and after"
+        ),
+        given.name,
+      )
+    }
+
+    Understood {}
+  }
+}
+
 // Returns the team's windows that pass both `rule` and the search's filter, in the search's order.
-pub fn Search.query(self, engineer: Engineer, rule: Filter = filters.everything()) -> Query {
+pub fn Search.query(
+  self,
+  _: Understood,
+  engineer: Engineer,
+  rule: Filter = filters.everything(),
+) -> Query {
   filter = if @filter.is_blank() { filters.everything() } else { filters.parse(@filter) }
   sort = filters.parse_sort(if @sort.is_blank() { "starts_at" } else { @sort })
   windows = engineer.windows()
@@ -49,14 +79,20 @@ fn describe(windows: sql.Rows<Windows>, rule: Filter) -> db_query.Table {
   )
 }
 
-fn list_windows(engineer: Engineer, edit tx: Tx, search: Search, paging: Paging) -> Page<Window> {
-  search.query(engineer).page_in<Window>(edit tx, paging.page())
+fn list_windows(
+  engineer: Engineer,
+  edit tx: Tx,
+  understood: Understood,
+  search: Search,
+  paging: Paging,
+) -> Page<Window> {
+  search.query(understood, engineer).page_in<Window>(edit tx, paging.page())
 }
 
 data Count is Json { count: Int }
 
-fn count_windows(engineer: Engineer, edit tx: Tx, search: Search) -> Count {
-  Count { count: row.required(tx.one<Int>(search.query(engineer).select_count())) }
+fn count_windows(engineer: Engineer, edit tx: Tx, understood: Understood, search: Search) -> Count {
+  Count { count: row.required(tx.one<Int>(search.query(understood, engineer).select_count())) }
 }
 
 fn show_window(engineer: Engineer, edit tx: Tx, id: Uuid) -> Window {
