@@ -1,12 +1,7 @@
 # Notes
 
 ## Open questions
-- **May the time that a search takes hint at another team's names?** It does now. Postgres plans from every team's statistics, so a team with many windows can guess a service, release or metric and see whether it's common elsewhere, though not whose it is. One such search took 60 to 170 ms, against 10 ms for a name that nobody has. Planning without the filter's values (`plan_cache_mode = force_generic_plan`) hides that, but took some ordinary searches of 500,000 windows from 0.02 s to over a second. A database for each team would avoid both.
-- **Should anyone be able to join?** Here anyone who can reach the server may make accounts and any number of teams. So the limits only stop accidents: each new team has a fresh quota, and slow searches from four accounts can still hold up every team. The alternative is to join by invitation only.
 - **Should the upgrade cancel invitations that were made without a password?** The ticket asks for old keys to stop, and says nothing of old invitations, so here they work out their week. One that a stolen session made before the upgrade could still be accepted in that time, in spite of rule 7. Setting anyone's role cancels a team's.
-- **Can a canary be compared with its own release?** The spec compares a canary with "the old version", but doesn't repeat that where it lists what the baseline must match. Here a release is one version, and its own baseline windows are passed over, since comparing a version with itself would hide a regression. So one of those may lie between a canary and its baseline.
-- **What makes a window a baseline?** The pipeline says so, window by window. So a release has canary windows while it's on trial, and baseline windows once it's the old version. Release names are never ranked, and an earlier canary window is never used as a baseline.
-- **Which of two equally near baselines wins?** The spec doesn't say. Here it's the one whose release name sorts last by bytes, so the order of arrival doesn't matter.
 
 ## Rules that must always hold
 1. My canary is only compared with a baseline window of another release of the same service and metric, with its traffic mix and length, that ended no later than it started.
@@ -24,6 +19,9 @@
 - A mix has up to 100 classes, whose percentages have up to two decimal places and add up to exactly 100. Mixes match only if every share is equal. Their order doesn't matter, and a class at 0 counts as absent.
 - A window has 1 to 100 named figures, each between -1e100 and 1e100. A batch's body may be up to 2 MB.
 - `percent` is the change as a share of the baseline's size, ignoring its sign. It's null if the baseline is zero, or so near it that the result overflows.
+- The pipeline says which windows are baselines, window by window. So a release has canary windows while it's on trial, and baseline windows once it's the old version. Release names are never ranked by age, and an earlier canary window is never used as a baseline.
+- A canary is never compared with its own release, since that would hide a regression. So one of that release's baseline windows may lie between a canary and its baseline.
+- Of two equally near baselines, the one whose release name sorts last by bytes wins, whichever arrived first.
 - Pairs are worked out on each read, so storing a nearer baseline or deleting one changes them. A baseline may be of any age, and may serve several canaries. A search's filter picks canaries, and never limits their baselines.
 - Asking for the comparison of a baseline window gets 404 `not_a_canary`.
 - A service or a release exists by having windows. Its name belongs to the team, so two teams may each have a "checkout".
@@ -32,7 +30,9 @@
 - Windows that a sort leaves tied are ordered by `id`, in the direction of the sort's last field.
 - A filter or a sort sees `mix` and `figures` as a reply writes them, as in `{"read":80.00,"write":20.00}`.
 - In a filter, `contains`, `starts_with` and `like` ignore the case of ASCII letters. A `like` has `%` for any run of characters and `_` for one, and no escape.
-- Anyone who can reach the server may join and start teams. Someone outside a team gets 404 from its routes, and someone whose role is too low gets 403.
+- Anyone who can reach the server may join and start any number of teams. So the limits only stop accidents: each new team has a fresh quota, and slow searches from four accounts can hold up every team.
+- The time that a search takes may hint that a service, release or metric is common in other teams, though not in which.
+- Someone outside a team gets 404 from its routes, and someone whose role is too low gets 403.
 - A pipeline's key only stores windows, and a person's session never does. Either gets 401 on the other's routes.
 - Making a key, inviting someone and setting a role each take the caller's own `password`, whatever the role. Removing someone doesn't. A missing one gets 400 and a wrong one 403 `bad_password`, and neither changes anything. After five wrong guesses on any of those routes, there's one every 30 s, and the rest wait or get 429.
 - The reply to a request that has a password isn't kept. So a change of role that's repeated under its `Idempotency-Key` gets 409 `already_done`.

@@ -2,7 +2,11 @@
 
 An HTTP service that stores each release's metric windows in Postgres. Pipelines store windows, and engineers search them. For each canary window, the archive picks the nearest earlier baseline window with the same traffic mix and length, and reports the differences. A team sees only its own services.
 
+The pipeline says which windows are baselines, and a canary is never compared with its own release. Of two equally near baselines, the one whose release name sorts last by bytes wins, so v9 beats v10.
+
 ## Running it
+**The archive belongs on an organization's own network.** Anyone who can reach the server may join, and a search's timing may hint at other teams' names.
+
 Build it with `stet build`, and start it on a database of Postgres 14 or later. It creates its own tables and the `btree_gist` extension, and several copies can share the database.
 
     DATABASE_URL=postgres://archive@localhost/archive tmp/main
