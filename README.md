@@ -93,5 +93,5 @@ A proof sees what the server asks the database, but not which rows a statement r
 - **Against a plain list of people and keys:** who gets into a team after random invitations, changes of role, removals and revocations.
 - **With random names and escapes:** that a search refuses each parameter that it doesn't know.
 - **That no reply depends on another team's windows.** One scene is played with and without them, and then every route is tried and its replies compared byte for byte, including refusals and stores. Random requests are compared in the same way, apart from new ids and the date header. How long a reply takes does depend on other teams, and can hint at their names (see NOTES.md).
-- **On the built server,** by scripts that need `psql`: that a search or a page of comparisons reads only a few times as many rows as its team has, even beside a much larger team; and that one person's slow reads don't hold up other teams.
-- **By examples and simulations:** that every route keeps roles apart; that a batch is stored whole and once, through crashes and races; and names, accounts, invitations and keys.
+- **On the built server,** by scripts that need `psql`: that a search or a page of comparisons reads only a few times as many rows as its team has, even beside a much larger team; that one person's slow reads don't hold up other teams; and that busy keys can't hold up their revocation or their maker's removal, and store nothing after it.
+- **By examples and simulations:** that every route keeps roles apart; that a batch is stored whole and once, through crashes and races; that a person and their keys go together, through those too; the upgrade of old keys; and names, accounts, invitations and keys.

@@ -122,7 +122,8 @@ pub Owner is verbs.Caller<Text> {
   }
 }
 
-// An owner whose team isn't locked yet, for a change that has to wait for something else first.
+// An owner whose team isn't locked yet, for revoking keys. A key's write holds the key while it
+// waits for the team, so taking the team first would deadlock with each key that's busy.
 pub check UnlockedOwner { caller: SignedIn<Text>, pub readonly team: owned.Tenant }
 
 pub UnlockedOwner is verbs.Caller<Text> {

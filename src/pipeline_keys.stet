@@ -11,7 +11,7 @@ import server/members
 import server/members_sql
 import server/owned
 import server/verbs { Verbs }
-import ./access { Confirmed, Owner }
+import ./access { Confirmed, Owner, UnlockedOwner }
 import ./database { accounts }
 
 pub fn add_routes(edit router: http.Router<Text>) {
@@ -50,7 +50,10 @@ fn list_keys(owner: Owner, paging: owned.Wanted<100>) -> Page<Key> {
   api_keys_sql.list(owner.team, paging.page(), members_sql.account_of)
 }
 
-fn revoke_key(owner: Owner, edit tx: Tx, id: Str) { api_keys_sql.revoke(edit tx, owner.team, id) }
+fn revoke_key(unlocked: UnlockedOwner, edit tx: Tx, id: Str) {
+  api_keys_sql.revoke(edit tx, unlocked.team, id)
+  _ = unlocked.lock_team(edit tx)  // So nothing is revoked by someone who has just been removed.
+}
 
 pub fn revoke_all_made_by(edit tx: Tx, team: owned.Tenant, person: Str) {
   for id in tx.all<Text>(access.ids_of_keys_made_by(team, person)) {

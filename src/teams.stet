@@ -65,8 +65,6 @@ fn set_role(owner: Owner, edit tx: Tx, change: Confirmed<RoleChange>) {
 }
 
 fn remove_person(unlocked: UnlockedOwner, edit tx: Tx, id: Str) {
-  // A key's write holds the key while it waits for the team. If this took the team first, each busy
-  // key would deadlock with it.
   pipeline_keys.revoke_all_made_by(edit tx, unlocked.team, id)
   owner = unlocked.lock_team(edit tx)
 
