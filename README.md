@@ -13,7 +13,7 @@ Build it with `stet build`, and start it on a database of Postgres 14 or later. 
 
 It listens on `HOST` and `PORT`, which default to 127.0.0.1 and 8080. `HOSTS` lists the names that it answers to, and `MAX_WINDOWS_PER_TEAM` defaults to 10,000,000.
 
-**Before you upgrade from a version whose keys outlasted their makers, have owners give their pipelines new keys.** The first start revokes every key whose maker has since been removed from its team, even if they've rejoined, so deployments that still use one will break. From then on, an older copy can't make a key, or remove someone who has one. Stop those soon, since they still invite people without a password. Invitations that they made work for their week, unless an owner cancels them by setting anyone's role.
+**Before you upgrade from a version whose keys outlasted their makers, have owners give their pipelines new keys.** The first start revokes every key whose maker has since been removed from its team, even if they've rejoined, so deployments that still use one will break. From then on, an older copy can't make a key, or remove someone who has one. Stop the older copies soon, since they still invite people without a password. Invitations that they made work for their week, unless an owner cancels them by setting anyone's role.
 
 ## An example
 Join, start a team, and make a key for its pipeline:
@@ -84,7 +84,7 @@ A proof sees what the server asks the database, but not which rows a statement r
 - The database is handed each window of a batch once, with the service, release, metric, kind, start, length, mix and figures that were read from the request, and an end that agrees with them. The pipeline only gets their ids, in order, if that insert succeeded and the quota check passed for that many windows. The quota check itself, and reading and writing the JSON, are only tested.
 - A request only gets a team's windows after its caller has been looked up in the team in the path, and was found to have a role that's allowed. That covers every route that uses the three `windows` methods in src/access.stet. The lookup itself is only tested, and so is that those rows are only that team's.
 
-**Checked when it's built or tested:** only src/access.stet can name a table. Only the routes that store and delete windows use its methods for writing them, and no statement updates a stored window. It only gives out the means to invite someone, set a role or make a key in return for a `Confirmed`, which only `Owner.confirm` can make. That's proved to succeed only if the library accepted a password for that owner. The library's check and its limit on guesses are only tested.
+**Checked when it's built or tested:** only src/access.stet can name a table. Only the routes that store and delete windows use its methods for writing them, and no statement updates a stored window. A route can't invite someone, set a role or make a key without a `Confirmed`, which only `Owner.confirm` can make. That function is proved to succeed only if the library accepted a password for its owner. The library's check, its limit on guesses, and that the password is the one in this request are only tested.
 
 **Checked by the database on every write:** windows of one release and metric never overlap. Every new key has a maker, who can't be removed from its team while the key is still in it.
 
