@@ -1,7 +1,7 @@
 # Notes
 
 ## Open questions
-- **Should the upgrade cancel invitations that were made without a password?** The ticket asks for old keys to stop, and says nothing of old invitations, so here they work out their week. One that a stolen session made before the upgrade could still be accepted in that time, in spite of rule 7. Setting anyone's role cancels a team's.
+None.
 
 ## Rules that must always hold
 1. My canary is only compared with a baseline window of another release of the same service and metric, with its traffic mix and length, that ended no later than it started.
@@ -11,7 +11,10 @@
 5. Nobody outside my team sees or changes its windows. Once someone is out of it, neither they nor any key that they made can. My searches, counts and pages come out as if other teams' services didn't exist.
 6. Windows that my pipeline was told are stored stay stored, once each, until an owner deletes them. If it was refused, none of that batch is stored.
 7. A session alone, without its password, can never give anyone a place, a role or a key in my team.
-8. A search never ignores a parameter that it doesn't know.
+8. A search never ignores a parameter that it doesn't know, and nor does a request for thresholds or a verdict.
+9. A release never passes for want of evidence. If it passes, it would still pass if every canary that couldn't be judged had breached.
+10. A verdict's counts agree with the comparisons that I can read.
+11. My thresholds and verdicts never depend on another team's, or on its windows.
 
 ## Other rules
 - A window includes its start and not its end, so two may touch. An overlap gets 409 `overlap`, whatever the windows' kinds or mixes, and so does the same window sent again without an idempotency key.
@@ -24,21 +27,26 @@
 - Of two equally near baselines, the one whose release name sorts last by bytes wins, whichever arrived first.
 - Pairs are worked out on each read, so storing a nearer baseline or deleting one changes them. A baseline may be of any age, and may serve several canaries. A search's filter picks canaries, and never limits their baselines.
 - Asking for the comparison of a baseline window gets 404 `not_a_canary`.
-- A service or a release exists by having windows. Its name belongs to the team, so two teams may each have a "checkout".
+- A threshold's `metric` and `figure` are named as in a window. Its allowances are from 0 to 1e100, `tolerated` from 0 to 1,000,000, and `min_windows` from 1 to 1,000,000. No two of a service's share a metric, figure and `worse`. A bad list gets 400, and changes nothing.
+- A canary breaches a threshold only if its figure moved the worse way by more than every allowance that's given, going by the `change` and `percent` that its comparison reports. Where `percent` is null, any move the worse way exceeds `allowed_percent`.
+- A verdict covers all of the release's canaries, however many. It's worked out on each request, from the thresholds and windows as they stood at one moment, and doesn't hold up the team's writes.
+- A verdict's `since` leaves out canaries that start before it, and never limits their baselines. An empty `since` gets 400, so that a pipeline's unset variable can't bring back an earlier trial.
+- A service that has no thresholds has an empty list of them, and its releases are `inconclusive`. So is a release that has no canaries. Neither gets 404.
+- A service or a release exists by having windows, though a service may have thresholds before that. Its name belongs to the team, so two teams may each have a "checkout".
 - Names in a window have 1 to 200 bytes, with no control characters and no space at either end, in ASCII or beyond it. They're matched exactly and sorted by bytes, so v10 comes before v9.
-- A search that has several unknown parameters is refused for the first. A caller who would get 401, or 404 for being outside the team, still gets that.
+- A request that rule 8 covers is refused for its first unknown parameter, whatever else is wrong with it. A caller who would get 401, or 404 for being outside the team, still gets that.
 - Windows that a sort leaves tied are ordered by `id`, in the direction of the sort's last field.
 - A filter or a sort sees `mix` and `figures` as a reply writes them, as in `{"read":80.00,"write":20.00}`.
 - In a filter, `contains`, `starts_with` and `like` ignore the case of ASCII letters. A `like` has `%` for any run of characters and `_` for one, and no escape.
 - Anyone who can reach the server may join and start any number of teams. So the limits only stop accidents: each new team has a fresh quota, and slow searches from four accounts can hold up every team.
 - The time that a search takes may hint that a service, release or metric is common in other teams, though not in which.
 - Someone outside a team gets 404 from its routes, and someone whose role is too low gets 403.
-- A pipeline's key only stores windows, and a person's session never does. Either gets 401 on the other's routes.
+- A pipeline's key only stores windows and asks for verdicts, and a person's session never stores windows. Either gets 401 on a route that's only for the other.
 - Making a key, inviting someone and setting a role each take the caller's own `password`, whatever the role. Removing someone doesn't. A missing one gets 400 and a wrong one 403 `bad_password`, and neither changes anything. After five wrong guesses on any of those routes, there's one every 30 s, and the rest wait or get 429.
 - The reply to a request that has a password isn't kept. So a change of role that's repeated under its `Idempotency-Key` gets 409 `already_done`.
 - A key is shown once, and works until it's revoked.
 - Removing a person revokes every key that they made for that team, in the same step, whatever their role is by then, and even if they remove themselves. Those keys stay revoked if they rejoin, and the windows that the keys stored remain. A change of role revokes nothing, and nor does a removal that's refused.
-- An invitation works once, for whoever has its code, within a week. Removing anyone or setting their role cancels the team's open invitations.
+- An invitation works once, for whoever has its code, within a week. Removing anyone or setting their role cancels the team's open invitations. Those that an older version made without a password work out their week.
 - Only an owner can remove someone, so an engineer can't leave alone.
 - A team always has an owner, so the last one can't leave or step down (409 `last_owner`).
 - A batch that would take a team over its quota gets 409 `too_many_windows`.
