@@ -9,7 +9,8 @@ import server/http
 import server/verbs { Verbs }
 import ./access { Engineer }
 import ./pairing { Comparison }
-import ./searching { Paging, Search, Understood }
+import ./parameters { Understood }
+import ./searching { Paging, Search }
 import ./window { Kind, Window }
 
 pub fn add_routes(edit router: http.Router<Text>) {
@@ -21,7 +22,7 @@ pub fn add_routes(edit router: http.Router<Text>) {
 fn list_comparisons(
   engineer: Engineer,
   edit tx: Tx,
-  understood: Understood,
+  understood: Understood<Search>,
   search: Search,
   paging: Paging,
 ) -> Page<Comparison> {

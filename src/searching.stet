@@ -3,7 +3,6 @@ import error
 import filters { Filter }
 import json { Json }
 import sql
-import url
 import uuid { Uuid }
 import server/db { Page, Tx }
 import server/db_query { Query, column }
@@ -12,6 +11,7 @@ import server/owned
 import server/row
 import server/verbs { Verbs }
 import ./access { Engineer, Windows }
+import ./parameters { Understood }
 import ./window { Window }
 
 pub fn add_routes(edit router: http.Router<Text>) {
@@ -23,34 +23,15 @@ pub fn add_routes(edit router: http.Router<Text>) {
 pub data Search is http.Query { filter: Text = "", sort: Text = "" }
 pub type Paging = owned.Wanted<100>
 
-// Shows that the query string has only the parameters above. The library would ignore any other, so
-// a mistyped search would answer another question. A handler takes this before those two, so that
-// the refusal names the unknown parameter whatever else is wrong.
-pub check Understood {}
-
-pub Understood is http.Input {
-  source = :request
-
-  fn read(request: http.Request, _name: Str) -> Understood {
-    (_, query) = request.target().cut('?')
-    for given in url.parse_query(query else "") {
-      if given.name is "filter" | "sort" | "limit" | "after" { continue }
-      fail error.with_field(
-        error.bad_request(
-          "isn't a parameter of a search, which takes only filter, sort, limit and after"
-        ),
-        given.name,
-      )
-    }
-
-    Understood {}
-  }
+pub Search is parameters.Listed {
+  names = ["filter", "sort", "limit", "after"]
+  refusal = "isn't a parameter of a search, which takes only filter, sort, limit and after"
 }
 
 // Returns the team's windows that pass both `rule` and the search's filter, in the search's order.
 pub fn Search.query(
   self,
-  _: Understood,
+  _: Understood<Search>,
   engineer: Engineer,
   rule: Filter = filters.everything(),
 ) -> Query {
@@ -82,7 +63,7 @@ fn describe(windows: sql.Rows<Windows>, rule: Filter) -> db_query.Table {
 fn list_windows(
   engineer: Engineer,
   edit tx: Tx,
-  understood: Understood,
+  understood: Understood<Search>,
   search: Search,
   paging: Paging,
 ) -> Page<Window> {
@@ -91,7 +72,12 @@ fn list_windows(
 
 data Count is Json { count: Int }
 
-fn count_windows(engineer: Engineer, edit tx: Tx, understood: Understood, search: Search) -> Count {
+fn count_windows(
+  engineer: Engineer,
+  edit tx: Tx,
+  understood: Understood<Search>,
+  search: Search,
+) -> Count {
   Count { count: row.required(tx.one<Int>(search.query(understood, engineer).select_count())) }
 }
 

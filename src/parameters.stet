@@ -1,0 +1,31 @@
+// Refuses the query parameters that a route doesn't know. The library would ignore them, so a
+// mistyped request would answer another question.
+import error
+import url
+import server/http
+
+// Lists all of the parameters that some routes take.
+pub trait Listed {
+  const names: [Str]
+
+  // The refusal of any other, which follows its name.
+  const refusal: error.Sentence
+}
+
+// Shows that the query string has only T's parameters. A handler takes this before it takes those,
+// so that the refusal names the unknown parameter whatever else is wrong.
+pub check Understood<T: Listed> {}
+
+pub Understood<T: Listed> is http.Input {
+  source = :request
+
+  fn read(request: http.Request, _name: Str) -> Understood<T> {
+    (_, query) = request.target().cut('?')
+    for given in url.parse_query(query else "") {
+      if T.names.has(given.name) { continue }
+      fail error.with_field(error.bad_request(T.refusal), given.name)
+    }
+
+    Understood<T> {}
+  }
+}
