@@ -287,3 +287,18 @@ pub Windows is row_ids.Table {
 pub fn Pipeline.windows(self) -> sql.Writable<Windows> { Windows.writable(@team) }
 pub fn Engineer.windows(self) -> sql.Rows<Windows> { Windows.readable(@team) }
 pub fn Owner.windows(self) -> sql.Writable<Windows> { Windows.writable(@team) }
+
+// ## Thresholds
+
+pub type ThresholdLists {}
+
+ThresholdLists is tables.OfTenant {
+  name = "threshold_list"
+  tenant_column = "team"
+}
+
+pub fn Engineer.threshold_lists(self) -> sql.Rows<ThresholdLists> { ThresholdLists.readable(@team) }
+
+pub fn Owner.threshold_lists(self) -> sql.Writable<ThresholdLists> {
+  ThresholdLists.writable(@team)
+}

@@ -5,6 +5,7 @@ import server/test_db
 import ./accounts { password_of, sign_up }
 import ./main { with_server }
 import ./searching { get }
+import ./setting { p99_with, set_list }
 import ./storing { Archive, Sample, start_archive }
 
 with scenarios
@@ -32,6 +33,9 @@ fn set_up_team(name: Str) -> Customer {
 
   canary_id = get(archive, "/comparisons").text_at("items.0.canary.id")
   _ = get(archive, "/windows/{canary_id}/comparison")
+  in_full = p99_with(`"allowed_change":5,"tolerated":1,"min_windows":2`).replace("higher", "lower")
+  _ = set_list(archive, [in_full.replace("p99", "{name}-figure")], "{name}-service")
+  _ = team.owner.get("{team.path}/thresholds?service={name}-service")
   for path in ["/windows", "/comparisons", "/people"] {
     next = team.owner.get("{team.path}{path}?limit=1").text_at("next")
     _ = team.owner.get("{team.path}{path}?after={next}")
@@ -39,7 +43,10 @@ fn set_up_team(name: Str) -> Customer {
 
   Customer {
     people: [copy team.owner, copy engineer, copy archive.pipeline],
-    never_changes: [([copy engineer], "select * from metric_window")],
+    never_changes: [
+      ([copy engineer], "select * from metric_window"),
+      ([copy engineer, copy archive.pipeline], "select * from threshold_list"),
+    ],
     refused: [
       (engineer, "POST PUT DELETE /teams/:team/*"),
       (copy archive.pipeline, "GET PUT DELETE /teams/*"),
@@ -74,6 +81,7 @@ test "an owner who is removed reads nothing more, and their key stores nothing m
       "windows/{id}",
       "windows/{id}/comparison",
       "comparisons",
+      "thresholds?service=checkout",
       "people",
       "keys",
     ]

@@ -116,5 +116,16 @@ pub Migrations is db.Schema {
         delete from st_seat where role = 'pipeline' and maker is null
         """,
     ),
+    // `thresholds` holds the service's whole list, as JSON. A service that has none has no row.
+    db.step(
+      "create_threshold_list",
+      """
+        create table threshold_list (
+          team text not null references team,
+          service text collate "C" not null,
+          thresholds text not null,
+          primary key (team, service))
+        """,
+    ),
   ]
 }

@@ -17,6 +17,7 @@ import ./invitations
 import ./pipeline_keys
 import ./quota
 import ./searching
+import ./setting
 import ./storing
 import ./teams
 import ./turns
@@ -34,6 +35,15 @@ claim before access.Owner.windows(owner) inside http.run_route {
   any access.Owner.admit(_, _, _) returned admitted { identical(admitted, owner) }
 }
 
+// The same goes for its thresholds.
+claim before access.Engineer.threshold_lists(engineer) inside http.run_route {
+  any access.Engineer.admit(_, _, _) returned admitted { identical(admitted, engineer) }
+}
+
+claim before access.Owner.threshold_lists(owner) inside http.run_route {
+  any access.Owner.admit(_, _, _) returned admitted { identical(admitted, owner) }
+}
+
 // Only these two handlers can write to windows.
 claim never uses access.Pipeline.windows except [storing.store]
 claim never uses access.Owner.windows except [storing.delete_window]
@@ -46,6 +56,7 @@ fn add_routes(edit router: http.Router<Text>) {
   storing.add_routes(edit router)
   searching.add_routes(edit router)
   comparing.add_routes(edit router)
+  setting.add_routes(edit router)
   router.health("/healthz", () => true)
 }
 

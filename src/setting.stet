@@ -1,0 +1,50 @@
+// Owners set a service's thresholds, and engineers read them.
+import json { AsText, Json }
+import server/db { Tx }
+import server/http
+import server/verbs { Verbs }
+import ./access { Engineer, Owner }
+import ./names { Name, NewName }
+import ./parameters { Understood }
+import ./threshold { Threshold, Thresholds }
+
+pub fn add_routes(edit router: http.Router<Text>) {
+  // A full list of the longest names has to fit, even if they're escaped.
+  router.with(http.Options { max_body: 2_000_000 }, group => {
+    group.change("PUT /teams/:team/thresholds", set_thresholds)
+  })
+
+  router.query("GET /teams/:team/thresholds", show_thresholds)
+}
+
+data NewList is Json { service: NewName, thresholds: Thresholds }
+
+fn set_thresholds(owner: Owner, edit tx: Tx, new: NewList) {
+  lists = owner.threshold_lists()
+  tx.execute("delete from {lists} where service = {new.service}")
+  if new.thresholds.is_empty() { return }
+  tx.execute(
+    "insert into {lists} (service, thresholds) values ({new.service}, {AsText(new.thresholds)})"
+  )
+}
+
+data OfService is http.Query { service: Name }
+
+OfService is parameters.Listed {
+  names = ["service"]
+  refusal = "isn't a parameter of a request for thresholds, which takes only service"
+}
+
+data ShownList is Json { service: Name, thresholds: List<Threshold> }
+
+fn show_thresholds(
+  engineer: Engineer,
+  edit tx: Tx,
+  _: Understood<OfService>,
+  asked: OfService,
+) -> ShownList {
+  found = tx.one<AsText<List<Threshold>>>(
+    "select thresholds from {engineer.threshold_lists()} where service = {asked.service}"
+  )
+  ShownList { service: asked.service, thresholds: found?.value else [] }
+}
