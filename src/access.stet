@@ -72,6 +72,20 @@ fn admit_as(
   team
 }
 
+// Like `admit_as`, for roles that include a key's.
+fn admit_maybe_key(edit tx: Tx, by: SignedIn<Text>, team_id: Str, roles: [Role]) -> owned.Tenant {
+  admit_as(edit tx, by, team_id, roles) catch error.Error(refusal) {
+    // A key that's in no team has been revoked since it signed in.
+    if refusal.status == 404
+        and api_keys_sql.caller_key_id(by) is not none
+        and tx.one<Text>("select id from {teams_of(by)}") is none {
+      fail error.new(401, "sign in to do this", code: "bad_key")
+    }
+
+    fail refusal
+  }
+}
+
 // One of the team's keys.
 pub check Pipeline { team: owned.Tenant }
 
@@ -81,16 +95,22 @@ pub Pipeline is verbs.Caller<Text> {
   fn admit(take by: SignedIn<Text>, given: InTeam, edit tx: Tx) -> Pipeline {
     claim if succeeds { was_seated(old by, given.team, result.team, [:pipeline]) }
 
-    team = admit_as(edit tx, by, given.team, [:pipeline]) catch error.Error(refusal) {
-      // A key that's in no team has been revoked since it signed in.
-      if refusal.status == 404 and tx.one<Text>("select id from {teams_of(by)}") is none {
-        fail error.new(401, "sign in to do this", code: "bad_key")
-      }
+    Pipeline { team: admit_maybe_key(edit tx, by, given.team, [:pipeline]) }
+  }
+}
 
-      fail refusal
+// A person in the team or one of its keys, who is asking for a verdict.
+pub check Asker { team: owned.Tenant }
+
+pub Asker is verbs.Caller<Text> {
+  checks = ["in the team"]
+
+  fn admit(take by: SignedIn<Text>, given: InTeam, edit tx: Tx) -> Asker {
+    claim if succeeds {
+      was_seated(old by, given.team, result.team, [:pipeline, :engineer, :owner])
     }
 
-    Pipeline { team }
+    Asker { team: admit_maybe_key(edit tx, by, given.team, [:pipeline, :engineer, :owner]) }
   }
 }
 
@@ -286,6 +306,7 @@ pub Windows is row_ids.Table {
 
 pub fn Pipeline.windows(self) -> sql.Writable<Windows> { Windows.writable(@team) }
 pub fn Engineer.windows(self) -> sql.Rows<Windows> { Windows.readable(@team) }
+pub fn Asker.windows(self) -> sql.Rows<Windows> { Windows.readable(@team) }
 pub fn Owner.windows(self) -> sql.Writable<Windows> { Windows.writable(@team) }
 
 // ## Thresholds
@@ -298,6 +319,8 @@ ThresholdLists is tables.OfTenant {
 }
 
 pub fn Engineer.threshold_lists(self) -> sql.Rows<ThresholdLists> { ThresholdLists.readable(@team) }
+
+pub fn Asker.threshold_lists(self) -> sql.Rows<ThresholdLists> { ThresholdLists.readable(@team) }
 
 pub fn Owner.threshold_lists(self) -> sql.Writable<ThresholdLists> {
   ThresholdLists.writable(@team)

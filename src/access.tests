@@ -7,6 +7,7 @@ import ./main { with_server }
 import ./searching { get }
 import ./setting { p99_with, set_list }
 import ./storing { Archive, Sample, start_archive }
+import ./verdicts { ask }
 
 with scenarios
 
@@ -36,6 +37,7 @@ fn set_up_team(name: Str) -> Customer {
   in_full = p99_with(`"allowed_change":5,"tolerated":1,"min_windows":2`).replace("higher", "lower")
   _ = set_list(archive, [in_full.replace("p99", "{name}-figure")], "{name}-service")
   _ = team.owner.get("{team.path}/thresholds?service={name}-service")
+  _ = ask(archive, "service={name}-service&release=v2&since=2027-01-01T00:00:00Z")
   for path in ["/windows", "/comparisons", "/people"] {
     next = team.owner.get("{team.path}{path}?limit=1").text_at("next")
     _ = team.owner.get("{team.path}{path}?after={next}")
@@ -49,7 +51,7 @@ fn set_up_team(name: Str) -> Customer {
     ],
     refused: [
       (engineer, "POST PUT DELETE /teams/:team/*"),
-      (copy archive.pipeline, "GET PUT DELETE /teams/*"),
+      (copy archive.pipeline, "GET PUT DELETE /teams/* except /teams/:team/verdict"),
     ],
   }
 }
@@ -82,6 +84,7 @@ test "an owner who is removed reads nothing more, and their key stores nothing m
       "windows/{id}/comparison",
       "comparisons",
       "thresholds?service=checkout",
+      "verdict?service=checkout&release=v2",
       "people",
       "keys",
     ]

@@ -2,12 +2,13 @@
 // stale when a nearer baseline arrives late.
 import error
 import filters
+import sql
 import uuid { Uuid }
 import server/db { Page, Tx }
 import server/db_query
 import server/http
 import server/verbs { Verbs }
-import ./access { Engineer }
+import ./access { Engineer, Windows }
 import ./pairing { Comparison }
 import ./parameters { Understood }
 import ./searching { Paging, Search }
@@ -65,22 +66,29 @@ fn show_comparison(engineer: Engineer, edit tx: Tx, id: Uuid) -> Comparison {
   pairing.compare(canary, nearest_baselines(engineer, edit tx, [id]))
 }
 
-// Returns each canary's nearest baseline, in no order. `pairing.compare` applies the rule again, so
-// a slip here could miss a baseline but couldn't pair a canary with one that doesn't suit it. The
-// hashes are compared so that the index baselines_by_end is used.
+// Returns each canary's nearest baseline, in no order.
+fn nearest_baselines(engineer: Engineer, edit tx: Tx, canary_ids: [Uuid]) -> List<Window> {
+  windows = engineer.windows()
+  canaries: sql.Rows<Window> = "select * from {windows} where id = any({canary_ids}::uuid[])"
+  tx.all<Window>("select distinct on (id) * from {baselines_of(canaries, windows)}")
+}
+
+// Finds the canaries' nearest baselines among `windows`. `pairing.compare` applies the rule again,
+// so a slip here could miss a baseline but couldn't pair a canary with one that doesn't suit it.
+// The hashes are compared so that the index baselines_by_end is used.
 //
 // That index can't skip a canary's own release, which may have years of baselines. So each canary
 // only looks back as far as the previous one that's like it. If it finds nothing there, the two
 // have the same baseline.
-fn nearest_baselines(engineer: Engineer, edit tx: Tx, canary_ids: [Uuid]) -> List<Window> {
-  tx.all<Window>("""
-    select distinct on (nearest.id) nearest.*
+pub fn baselines_of(canaries: sql.Rows<Window>, windows: sql.Rows<Windows>) -> sql.Rows<Window> {
+  """
+    select nearest.*
     from (
       select *, lag(starts_at, 1, '-infinity') over alike as previous_start
-      from {engineer.windows()} where metric_window.id = any({canary_ids}::uuid[])
+      from {canaries}
       window alike as (partition by service, metric, release, length_seconds, mix order by starts_at)) canary
     cross join lateral (
-      select * from {engineer.windows()}
+      select * from {windows}
       where metric_window.kind = 'baseline'
         and metric_window.service = canary.service
         and metric_window.metric = canary.metric
@@ -90,5 +98,5 @@ fn nearest_baselines(engineer: Engineer, edit tx: Tx, canary_ids: [Uuid]) -> Lis
         and metric_window.ends_at > canary.previous_start and metric_window.ends_at <= canary.starts_at
       order by metric_window.ends_at desc, metric_window.release desc
       limit 1) nearest
-    """)
+    """
 }

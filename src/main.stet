@@ -21,6 +21,7 @@ import ./setting
 import ./storing
 import ./teams
 import ./turns
+import ./verdicts
 
 // A request only gets a team's windows after its own caller has been admitted to that team.
 claim before access.Engineer.windows(engineer) inside http.run_route {
@@ -29,6 +30,10 @@ claim before access.Engineer.windows(engineer) inside http.run_route {
 
 claim before access.Pipeline.windows(pipeline) inside http.run_route {
   any access.Pipeline.admit(_, _, _) returned admitted { identical(admitted, pipeline) }
+}
+
+claim before access.Asker.windows(asker) inside http.run_route {
+  any access.Asker.admit(_, _, _) returned admitted { identical(admitted, asker) }
 }
 
 claim before access.Owner.windows(owner) inside http.run_route {
@@ -40,6 +45,10 @@ claim before access.Engineer.threshold_lists(engineer) inside http.run_route {
   any access.Engineer.admit(_, _, _) returned admitted { identical(admitted, engineer) }
 }
 
+claim before access.Asker.threshold_lists(asker) inside http.run_route {
+  any access.Asker.admit(_, _, _) returned admitted { identical(admitted, asker) }
+}
+
 claim before access.Owner.threshold_lists(owner) inside http.run_route {
   any access.Owner.admit(_, _, _) returned admitted { identical(admitted, owner) }
 }
@@ -47,6 +56,10 @@ claim before access.Owner.threshold_lists(owner) inside http.run_route {
 // Only these two handlers can write to windows.
 claim never uses access.Pipeline.windows except [storing.store]
 claim never uses access.Owner.windows except [storing.delete_window]
+
+// A key reads nothing but verdicts.
+claim never uses access.Asker.windows except [verdicts.show_verdict]
+claim never uses access.Asker.threshold_lists except [verdicts.show_verdict]
 
 fn add_routes(edit router: http.Router<Text>) {
   accounts.add_routes(edit router)
@@ -57,6 +70,7 @@ fn add_routes(edit router: http.Router<Text>) {
   searching.add_routes(edit router)
   comparing.add_routes(edit router)
   setting.add_routes(edit router)
+  verdicts.add_routes(edit router)
   router.health("/healthz", () => true)
 }
 

@@ -29,3 +29,14 @@ pub Understood<T: Listed> is http.Input {
     Understood<T> {}
   }
 }
+
+// Returns none if the parameter is left out, and not if it's empty.
+pub fn value(request: http.Request, name: Str) -> Text? {
+  (_, query) = request.target().cut('?')
+  given = url.parse_query_bytes(query else "", :ampersand).filter(each => each.name == name.bytes)
+  if given.size > 1 {
+    fail error.with_field(error.bad_request("must be given only once"), name)
+  }
+
+  error.check_field(name, (try given.first()).value.utf8(), "must be UTF-8")
+}

@@ -1,0 +1,229 @@
+import server/scenarios { Reply, anonymous }
+import ./accounts { sign_up }
+import ./leaving { ann_and_bob }
+import ./main { with_server }
+import ./setting { names_parameter, p99_threshold, p99_with, set_list }
+import ./storing { Archive, Sample, start_archive }
+
+with scenarios
+
+// 2027-01-07T09:00:00Z, as a Sample's minute.
+const nine = 6 * 1_440 + 540
+
+fn sample(metric: Str, figure: Str, value: F64, minute: Int) -> Sample {
+  Sample { metric, minute, figures: json.object().put(figure, value).finish() }
+}
+
+fn with_baselines(name: Str, thresholds: [Str]) -> Archive {
+  archive = start_archive(name)
+  baselines = [
+    sample("latency", "p99", 200.0, nine),
+    sample("errors", "rate", 0.0, nine),
+    sample("throughput", "rps", 100.0, nine),
+  ]
+
+  expect archive.store("v1", baselines).status() == 201
+  expect set_list(archive, thresholds).status() == 204
+  archive
+}
+
+// Stores canaries of v2, ten minutes apart, and returns their ids. The first ever is at 09:10.
+fn Archive.add_canaries(
+  self,
+  values: [F64],
+  after: Int = 0,
+  metric: Str = "latency",
+  figure: Str = "p99",
+) -> List<Text> {
+  reply = @store("v2", List.filled_by(values.size, at => {
+    Sample { ..sample(metric, figure, values[at], nine + 10 * (after + at + 1)), kind: :canary }
+  }))
+
+  json.parse(reply.body).at("ids").decode<List<Text>>()
+}
+
+// Asks as the team's pipeline.
+pub fn ask(archive: Archive, query: Str = "service=checkout&release=v2") -> Reply {
+  archive.pipeline.get("{archive.team.path}/verdict?{query}")
+}
+
+// Describes a verdict and each of its thresholds, leaving out the counts that are 0.
+fn summary(reply: Reply) -> Text {
+  expect reply.status() == 200
+  var text = reply.text_at("verdict")
+  for at in 0..reply.int_at("thresholds.size") {
+    text.add("; {reply.text_at("thresholds.{at}.status")}")
+    for name in ["within", "breached", "unpaired", "missing"] {
+      count = reply.int_at("thresholds.{at}.{name}")
+      if count != 0 { text.add(" {name} {count}") }
+    }
+  }
+
+  text
+}
+
+fn worst(reply: Reply) -> Text { reply.text_at("thresholds.0.worst") }
+
+test "a release passes until a canary breaches, and `since` leaves out earlier canaries" {
+  with_server(() => {
+    archive = with_baselines("ann", [p99_threshold])
+    _ = archive.add_canaries([210.0, 220.0, 150.0])
+    expect ask(archive).body
+      == `{"service":"checkout","release":"v2","verdict":"pass","thresholds":[{"metric":"latency",`
+        + `"figure":"p99","worse":"higher","allowed_change":null,"allowed_percent":10,"tolerated":0,`
+        + `"min_windows":1,"status":"pass","within":3,"breached":0,"unpaired":0,"missing":0,"worst":null}]}`
+
+    ids = archive.add_canaries([230.0, 260.0, 260.0], after: 3)
+    reply = ask(archive)
+    expect summary(reply) == "fail; fail within 3 breached 3" and worst(reply) == ids[1]
+    engineer = archive.team.add_person("bo", :engineer)
+    expect engineer.get("{archive.team.path}/verdict?service=checkout&release=v2").body
+      == reply.body
+
+    for (since, wanted) in [
+      ("2027-01-07T09:50:00Z", "fail; fail breached 2"),
+      ("2027-01-07T10:50:00%2B01:00", "fail; fail breached 2"),
+      ("2027-01-07T09:50:00.000001Z", "fail; fail breached 1"),
+      ("2027-01-07T10:00:01Z", "inconclusive; inconclusive"),
+      ("0000-01-01T00:00:00Z", "fail; fail within 3 breached 3"),
+      ("9999-12-31T23:59:59Z", "inconclusive; inconclusive"),
+    ] {
+      expect summary(ask(archive, "service=checkout&release=v2&since={since}")) == wanted
+    }
+  })
+}
+
+test "a canary that can't be judged uses up what's tolerated, until its baseline arrives" {
+  with_server(() => {
+    archive = with_baselines("ann", [p99_with(`"tolerated":1,"min_windows":2`)])
+    ids = archive.add_canaries([200.0, 230.0])
+    expect summary(ask(archive)) == "inconclusive; inconclusive within 1 breached 1"
+    _ = archive.add_canaries([205.0], after: 2)
+    passed = ask(archive)
+    expect summary(passed) == "pass; pass within 2 breached 1" and worst(passed) == ids[1]
+
+    reads = Sample { ..sample("latency", "p99", 200.0, nine + 40), mix: `{"read":100}` }
+    fourth = archive.store("v2", [Sample { ..reads, kind: :canary }]).text_at("ids.0")
+    expect summary(ask(archive)) == "inconclusive; inconclusive within 2 breached 1 unpaired 1"
+    _ = archive.store("v1", [Sample { ..reads, minute: nine - 60, figures: `{"p99":100}` }])
+    expect summary(ask(archive)) == "fail; fail within 2 breached 2"
+    expect worst(ask(archive)) == fourth
+
+    expect archive.team.owner.delete("{archive.team.path}/windows/{fourth}").status() == 204
+    expect ask(archive).body == passed.body
+  })
+}
+
+test "a breach exceeds every allowance, and any rise from zero exceeds a percentage" {
+  with_server(() => {
+    on_rate = `{"metric":"errors","figure":"rate","worse":"higher","allowed_percent":50}`
+    archive = with_baselines("ann", [on_rate])
+    _ = archive.add_canaries([0.0, 0.25], metric: "errors", figure: "rate")
+    expect summary(ask(archive)) == "fail; fail within 1 breached 1"
+    _ = set_list(archive, [on_rate.replace("}", `,"allowed_change":0.25}`)])
+    expect summary(ask(archive)) == "pass; pass within 2"
+
+    _ = set_list(archive, [p99_with(`"allowed_change":50`)])
+    _ = archive.add_canaries([230.0, 250.0, 251.0])
+    expect summary(ask(archive)) == "fail; fail within 2 breached 1"
+    expect ask(archive).text_at("thresholds.0.figure") == "p99"
+  })
+}
+
+test "each threshold judges its own metric, and one that fails decides the verdict" {
+  with_server(() => {
+    on_rps = `{"metric":"throughput","figure":"rps","worse":"lower","allowed_change":5}`
+    archive = with_baselines("ann", [on_rps, p99_threshold])
+    _ = archive.add_canaries([95.0, 140.0], metric: "throughput", figure: "rps")
+    _ = archive.add_canaries([40.0], figure: "mean")
+    before = ask(archive)
+    expect summary(before) == "inconclusive; pass within 2; inconclusive missing 1"
+    _ = archive.add_canaries([1.0], metric: "cpu")
+    expect ask(archive).body == before.body
+
+    ids = archive.add_canaries([94.0, 80.0], after: 2, metric: "throughput", figure: "rps")
+    expect summary(ask(archive)) == "fail; fail within 2 breached 2; inconclusive missing 1"
+    expect worst(ask(archive)) == ids[1]
+  })
+}
+
+test "with no thresholds or no canaries it's inconclusive, whatever another team has" {
+  with_server(() => {
+    ours = with_baselines("ann", [])
+    _ = ours.add_canaries([200.0])
+    expect summary(ask(ours)) == "inconclusive"
+
+    _ = set_list(ours, [p99_threshold])
+    queries: List<Text> = ["v2", "v1", "v3"].map(release => "service=checkout&release={release}")
+      + ["service=search&release=v2"]
+    before = queries.map(query => ask(ours, query))
+    expect before.map(summary) == [
+      "pass; pass within 1",
+      "inconclusive; inconclusive",
+      "inconclusive; inconclusive",
+      "inconclusive",
+    ]
+
+    // Their baseline would be the nearest to our canary.
+    theirs = start_archive("bo")
+    _ = set_list(theirs, [p99_threshold.replace("10", "0")])
+    _ = theirs.store("v9", [sample("latency", "p99", 1.0, nine)])
+    _ = theirs.store("v1", [sample("latency", "p99", 1.0, nine)])
+    _ = theirs.add_canaries([900.0])
+    expect summary(ask(theirs)) == "fail; fail breached 1"
+    expect queries.map(query => ask(ours, query).body) == before.map(reply => copy reply.body)
+
+    _ = set_list(ours, [])
+    expect summary(ask(ours)) == "inconclusive"
+  })
+}
+
+test "the team's people and live keys get a verdict, and a key gains nothing else" {
+  with_server(() => {
+    (ann, bob) = ann_and_bob()
+    (path, other) = (ann.team.path, start_archive("cy"))
+    engineer = ann.team.add_person("di", :engineer)
+    for client in [copy ann.team.owner, engineer, copy ann.pipeline, copy bob.pipeline] {
+      expect client.get("{path}/verdict?service=checkout&release=v2").status() == 200
+    }
+
+    for route in ["thresholds?service=checkout", "windows", "comparisons"] {
+      expect ann.pipeline.get("{path}/{route}").status() == 401
+    }
+
+    expect ann.team.owner.delete(ann.team.path_of("bob")).status() == 204
+    for (client, status) in [
+      (copy other.team.owner, 404),
+      (copy other.pipeline, 404),
+      (sign_up("eve"), 404),
+      (copy bob.team.owner, 404),
+      (copy bob.pipeline, 401),
+      (anonymous(), 401),
+    ] {
+      for query in ["", "service=checkout&release=v2", "sinse=1"] {
+        expect client.get("{path}/verdict?{query}").status() == status
+      }
+    }
+  })
+}
+
+test "a request for a verdict names a parameter that's missing, malformed or unknown" {
+  with_server(() => {
+    archive = start_archive("ann")
+    for (query, name) in [
+      ("service=checkout", "release"),
+      ("release=v2", "service"),
+      ("service=checkout&release=", "release"),
+      ("service=checkout&release=v2%0A", "release"),
+      ("service=checkout&release=v%ff", "release"),
+      ("service=checkout&release=v2&release=v3", "release"),
+      ("service=checkout&relaese=v2", "relaese"),
+      ("service=checkout&release=v2&sinse=2027-01-07T09:00:00Z", "sinse"),
+      ("service=checkout&release=v2&since=yesterday", "since"),
+      ("service=checkout&release=v2&since=2027-01-07T09:00:00", "since"),
+      ("service=checkout&release=v2&since=", "since"),
+    ] {
+      expect names_parameter(ask(archive, query), name)
+    }
+  })
+}
