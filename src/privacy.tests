@@ -8,8 +8,10 @@ import ./main { with_server, with_settings }
 import ./model { Kept, fill, pick, random_batch, send, with_ids }
 import ./search_model { RandomSearch }
 import ./searching { get }
+import ./setting { p99_threshold, set_list }
 import ./storing { Archive, Sample, start_archive }
 import ./teams { grant_by }
+import ./verdicts { ask }
 
 with scenarios
 
@@ -99,6 +101,9 @@ fn random_replies(ours: Archive, kept: [Kept], hidden: [Kept], seed: u32) -> Lis
       replies.push(whole(get(ours, "/windows/{id}/comparison")))
     }
 
+    release = target.release.percent_encode()
+    replies.push(whole(ask(ours, "service={target.service}&release={release}")))
+    replies.push(whole(ours.team.owner.get("{ours.team.path}/thresholds?service={target.service}")))
     replies.push(whole(ours.remove(target.id)))
     for batch in [List.filled(1, target), random_batch(edit rng, rng.below(4) + 1, minutes)] {
       reply = send(ours, batch, edit rng)
@@ -121,14 +126,21 @@ fn random_replies(ours: Archive, kept: [Kept], hidden: [Kept], seed: u32) -> Lis
 
 const minutes = 6
 
-test "random requests get the same replies once another team's windows have gone" (seed: u32) {
+test "random requests get the same replies once another team's data has gone" (seed: u32) {
   set_time_limit(5m)
   with_quota(18, () => {
     (ours, theirs) = (start_archive("ann"), start_archive("bo"))
     var rng = random.new(seed)
     (kept, hidden) = (fill(ours, edit rng, 16, minutes), fill(theirs, edit rng, 16, minutes))
+    on_mean = p99_threshold.replace("p99", "mean")
+    expect set_list(ours, [on_mean]).status() == 204
+    for service in ["checkout", "Checkout"] {
+      expect set_list(theirs, [on_mean.replace("higher", "lower")], service).status() == 204
+    }
+
     before = random_replies(ours, kept, hidden, seed)
     for each in hidden { expect theirs.remove(each.id).status() == 204 }
+    for service in ["checkout", "Checkout"] { expect set_list(theirs, [], service).status() == 204 }
     expect random_replies(ours, kept, hidden, seed) == before
   })
 }

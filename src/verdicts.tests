@@ -1,3 +1,4 @@
+import tasks
 import server/scenarios { Reply, anonymous }
 import ./accounts { sign_up }
 import ./leaving { ann_and_bob }
@@ -175,6 +176,46 @@ test "with no thresholds or no canaries it's inconclusive, whatever another team
 
     _ = set_list(ours, [])
     expect summary(ask(ours)) == "inconclusive"
+  })
+}
+
+test "a verdict is of one moment, while others set thresholds, store and delete" {
+  set_time_limit(5m)
+  with_server(() => {
+    archive = with_baselines("ann", [p99_threshold])
+    first = archive.add_canaries([200.0])[0]
+
+    // The old thresholds with the new canaries would give `fail`, which was never true.
+    in_order: List<Text> = [
+      "pass; pass within 1",
+      "inconclusive; inconclusive within 1",
+      "pass; pass within 2 breached 2",
+      "inconclusive; inconclusive within 1 breached 2",
+    ]
+    (replies, _) = simulate(
+      only: [],
+      () => tasks.all(
+        () => tasks.map_index(3, _ => ask(archive)),
+        () => {
+          expect set_list(archive, [p99_with(`"tolerated":2,"min_windows":2`)]).status() == 204
+          _ = archive.add_canaries([200.0, 900.0, 900.0], after: 1)
+          expect archive.team.owner.delete("{archive.team.path}/windows/{first}").status() == 204
+        },
+      ),
+    )
+
+    for reply in replies { expect in_order.has(summary(reply)) }
+    expect summary(ask(archive)) == in_order[3]
+  })
+}
+
+test "whatever fails, a verdict is whole or isn't given" {
+  set_time_limit(5m)
+  with_server(() => {
+    archive = with_baselines("ann", [p99_threshold])
+    _ = archive.add_canaries([200.0, 900.0])
+    reply = simulate(() => ask(archive))
+    if reply.end is :status(200) { expect summary(reply) == "fail; fail within 1 breached 1" }
   })
 }
 
