@@ -80,6 +80,10 @@ fn nearest_baselines(engineer: Engineer, edit tx: Tx, canary_ids: [Uuid]) -> Lis
 // That index can't skip a canary's own release, which may have years of baselines. So each canary
 // only looks back as far as the previous one that's like it. If it finds nothing there, the two
 // have the same baseline.
+//
+// The series has one row, but Postgres expects a thousand, and so picks the plan that can stop at
+// the first. Otherwise, if its statistics say that there are hardly any baselines, it may read all
+// of the team's windows for each canary.
 pub fn baselines_of(canaries: sql.Rows<Window>, windows: sql.Rows<Windows>) -> sql.Rows<Window> {
   """
     select nearest.*
@@ -88,7 +92,7 @@ pub fn baselines_of(canaries: sql.Rows<Window>, windows: sql.Rows<Windows>) -> s
       from {canaries}
       window alike as (partition by service, metric, release, length_seconds, mix order by starts_at)) canary
     cross join lateral (
-      select * from {windows}
+      select metric_window.* from {windows} cross join generate_series(1, (select 1))
       where metric_window.kind = 'baseline'
         and metric_window.service = canary.service
         and metric_window.metric = canary.metric

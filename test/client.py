@@ -61,6 +61,10 @@ def long_name(number):
     return f"{number:04}" + os.urandom(98).hex()
 
 
+def threshold(**fields):
+    return {"metric": "latency", "figure": "mean", "worse": "higher", "allowed_percent": 10, **fields}
+
+
 class Team:
     def __init__(self, name):
         self.owner = call(None, "POST", "/join", {"name": name, "password": PASSWORD})[1]["token"]
@@ -71,6 +75,10 @@ class Team:
     def store(self, release, windows, service="checkout", port=PORT):
         batch = {"service": service, "release": release, "windows": windows}
         return call(self.key, "POST", f"{self.path}/windows", batch, port)
+
+    def set_thresholds(self, thresholds, service="checkout"):
+        body = {"service": service, "thresholds": thresholds}
+        assert send(self.owner, "PUT", f"{self.path}/thresholds", body).getresponse().status == 204
 
     def get(self, path, **query):
         return call(self.owner, "GET", f"{self.path}{path}?{urllib.parse.urlencode(query)}")

@@ -1,8 +1,9 @@
 #!/usr/bin/env python3
 # Runs two copies of the built server on one database, with the largest requests that it allows.
 import concurrent.futures
+import time
 
-from client import PORT, Team, long_name, start, window
+from client import PORT, Team, long_name, start, threshold, window
 
 PORTS = [PORT, PORT + 1]
 
@@ -28,6 +29,33 @@ def widest_windows():
             assert status == 201, reply
     assert [len(each["differences"]) for each in team.all("/comparisons")] == [200] * 100
     assert len(team.all("/windows", sort="mix,figures,service", limit=70)) == 200
+
+    team.set_thresholds([threshold(metric=wide["metric"], figure=name) for name in figures], service)
+    verdict = team.get("/verdict", service=service, release=releases[1])[1]
+    assert [each["missing"] for each in verdict["thresholds"]] == [100] * 100, verdict
+
+
+def longest_thresholds():
+    team, names = Team("strict"), [f"{number:02}" + "é" * 99 for number in range(100)]  # Sent as \u00e9.
+    team.set_thresholds([threshold(metric=name, figure=name, allowed_change=1e100) for name in names])
+    shown = team.get("/thresholds", service="checkout")[1]["thresholds"]
+    assert [(each["figure"], each["allowed_change"]) for each in shown] == [(name, 1e100) for name in names]
+
+
+def verdict_on_many_canaries():
+    team = Team("many")
+    team.set_thresholds([threshold(figure="p99")])
+    assert team.store("v1", [window(0, figures={"p99": 200})])[0] == 201
+    canaries = [window(1 + i, "canary", figures={"p99": 200}) for i in range(20_000)]
+    canaries[-1]["figures"]["p99"] = 221
+    for first in range(0, 20_000, 1000):
+        ids = team.store("v2", canaries[first : first + 1000])[1]["ids"]
+    started = time.monotonic()
+    verdict = team.get("/verdict", service="checkout", release="v2")[1]
+    assert time.monotonic() - started < 10
+    [judged] = verdict["thresholds"]
+    assert verdict["verdict"] == "fail" and judged["worst"] == ids[-1], verdict
+    assert [judged[name] for name in ["within", "breached", "unpaired", "missing"]] == [19_999, 1, 0, 0]
 
 
 def extreme_times():
@@ -66,6 +94,8 @@ try:
     servers += [start(port) for port in PORTS]
     longest_batches()
     widest_windows()
+    longest_thresholds()
+    verdict_on_many_canaries()
     extreme_times()
     hostile_filters()
     raced = racing_copies()

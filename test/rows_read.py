@@ -3,7 +3,7 @@
 # machine, and a small archive shows what would take minutes in a large one.
 import contextlib
 
-from client import PORT, Team, sql, start, wait_for_no_connections, window
+from client import PORT, Team, sql, start, threshold, wait_for_no_connections, window
 
 ROWS_READ = """
     select seq_tup_read + (select sum(idx_tup_read) from pg_stat_user_indexes where relid = t.relid)
@@ -70,6 +70,7 @@ def pages_cost_no_more_than_the_archive():
             store_run(team, **{"release": f"r{number}", "first_minute": 1000, **difference})
         store_run(team, "v2", 2000, count=100, kind="canary")
         windows = team.get("/windows/count")[1]["count"]
+        team.set_thresholds([threshold()])
 
     # The first plans are made before Postgres knows of this team.
     for _ in range(2):
@@ -77,6 +78,8 @@ def pages_cost_no_more_than_the_archive():
             rows, page = measure(team, "/comparisons", filter='release = "v2"', sort=sort)
             assert [each["baseline"]["figures"]["mean"] for each in page["items"]] == [999] * 100
             assert rows <= 4 * windows, (sort, rows)
+        rows, verdict = measure(team, "/verdict", service="checkout", release="v2")
+        assert verdict["thresholds"][0]["breached"] == 100 and rows <= 4 * windows, (rows, verdict)
         sql("analyze metric_window")
 
 
@@ -84,6 +87,8 @@ def beside_a_large_team():
     """Returns a team that has 1,000 windows, which share no name with the other team's 20,000."""
     with server():
         ours, theirs = Team("small"), Team("large")
+        ours.set_thresholds([threshold(metric="our metric")], "our service")
+        ours.set_thresholds([threshold(metric="their metric")], "their service")
         store_run(ours, "ours", 0, 900, "our service", metric="our metric")
         store_run(ours, "ours", 900, 100, "our service", metric="our metric", kind="canary")
         for batch in range(20):
@@ -95,6 +100,12 @@ def beside_a_large_team():
 def search_by_id_for_another_teams_service(team):
     rows, page = measure(team, "/windows", filter='service = "their service"', sort="id", limit=1)
     assert page["items"] == [] and rows <= 2 * 1000, rows
+
+
+def verdicts_cost_no_more_than_the_teams_own_windows(team):
+    for service, release in [("our service", "ours"), ("their service", "theirs")]:
+        rows, _ = measure(team, "/verdict", service=service, release=release)
+        assert rows <= 4 * 1000, (service, rows)
 
 
 FIELDS = "id service release metric kind starts_at ends_at length_seconds mix figures".split()
@@ -110,6 +121,25 @@ def searches_cost_no_more_than_the_teams_own_windows(team):
             assert rows <= 4 * 1000, (path, filter, sort, rows)
 
 
+def verdict_in_an_archive_that_has_grown():
+    """Postgres mustn't keep a plan that only suited the table when it had one row."""
+    sql("truncate metric_window")
+    before = int(sql(ROWS_READ))
+    with server():
+        team = Team("growing")
+        team.set_thresholds([threshold()])
+        store_run(team, "v1", 0, count=1)
+        sql("analyze metric_window")
+        for _ in range(100):
+            assert team.get("/verdict", service="checkout", release="v2")[0] == 200
+        store_run(team, "v1", 1, count=999)
+        store_run(team, "v2", 1, kind="canary")
+        verdict = team.get("/verdict", service="checkout", release="v2")[1]
+    assert verdict["thresholds"][0]["unpaired"] == 0, verdict
+    rows = int(sql(ROWS_READ)) - before
+    assert rows <= 4 * 2000, rows
+
+
 with server():
     sql("alter table metric_window set (autovacuum_enabled = false)")  # The tests say when to analyze.
 release_that_goes_back_on_trial()
@@ -117,3 +147,5 @@ pages_cost_no_more_than_the_archive()
 small_team = beside_a_large_team()
 search_by_id_for_another_teams_service(small_team)
 searches_cost_no_more_than_the_teams_own_windows(small_team)
+verdicts_cost_no_more_than_the_teams_own_windows(small_team)
+verdict_in_an_archive_that_has_grown()
