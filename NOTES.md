@@ -50,4 +50,5 @@ None.
 - Only an owner can remove someone, so an engineer can't leave alone.
 - A team always has an owner, so the last one can't leave or step down (409 `last_owner`).
 - A batch that would take a team over its quota gets 409 `too_many_windows`.
-- Each copy of the server runs four of a person's reads at a time. The rest wait, and get 429 `busy` after 25 s.
+- Each copy of the server runs four of a person's reads at a time. The rest wait, and get 429 `busy` after 25 s. The same goes for a key's.
+- Each copy also works out two of a team's verdicts at a time, and four in all unless `SQL_POOL` is set. The rest wait, so two teams' very large verdicts can hold up other verdicts, though nothing else. A request for one may take an hour, and is refused if its caller has left the team by the time that it's ready.

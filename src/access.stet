@@ -100,7 +100,7 @@ pub Pipeline is verbs.Caller<Text> {
 }
 
 // A person in the team or one of its keys, who is asking for a verdict.
-pub check Asker { team: owned.Tenant }
+pub check Asker { caller: SignedIn<Text>, pub readonly team: owned.Tenant }
 
 pub Asker is verbs.Caller<Text> {
   checks = ["in the team"]
@@ -110,8 +110,14 @@ pub Asker is verbs.Caller<Text> {
       was_seated(old by, given.team, result.team, [:pipeline, :engineer, :owner])
     }
 
-    Asker { team: admit_maybe_key(edit tx, by, given.team, [:pipeline, :engineer, :owner]) }
+    team = admit_maybe_key(edit tx, by, given.team, [:pipeline, :engineer, :owner])
+    Asker { caller: by, team }
   }
+}
+
+// Fails if they've been removed or revoked since they were admitted.
+pub fn Asker.check_still_in_team(self) {
+  _ = db.snapshot(tx => Asker.admit(@caller, InTeam { team: @team.id }, edit tx))
 }
 
 // A person in the team, which includes its owners.

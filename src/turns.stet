@@ -2,6 +2,7 @@
 // connections. Writes are left alone, since each is short, and none should wait for a slow upload.
 import error
 import server/http
+import server/owned
 import server/slots
 
 // A server has 16 connections, unless SQL_POOL says otherwise.
@@ -9,6 +10,16 @@ const max_at_once = 4
 
 // This leaves a request some of its 30 s.
 const max_wait = 25s
+
+// A quarter of the connections are for long reads, such as verdicts, so those can't hold up a
+// write. This keeps one team from taking them all, however many keys it has.
+const max_verdicts_at_once = 2
+
+// Waits for as long as the request may take.
+pub fn run_verdict<R>(team: owned.Tenant, work: fn() -> R fails error.Error) -> R {
+  slots.run_when_free("verdicts of {team.id}", () => max_verdicts_at_once, forever, work)
+    else fail error.new(429, "Too many of your team's verdicts are still running.", code: "busy")
+}
 
 pub data InTurns {}
 

@@ -16,6 +16,7 @@ import ./pairing
 import ./parameters { Understood }
 import ./threshold { Threshold }
 import ./traffic { Mix }
+import ./turns
 import ./window { Figures, Kind, Window }
 
 pub fn add_routes(edit router: http.Router<Text>) {
@@ -61,7 +62,10 @@ Judged is Json { writes_null = true }
 data Verdict is Json { service: Name, release: Name, verdict: Status, thresholds: List<Judged> }
 
 pub fn show_verdict(asker: Asker, _: Understood<Question>, question: Question) -> Verdict {
-  thresholds = tallies(asker, question).map(judged)
+  thresholds = turns.run_verdict(asker.team, () => tallies(asker, question)).map(judged)
+
+  // After a long wait for its turn, it may have judged windows that came after the asker left.
+  asker.check_still_in_team()
   verdict = judging.verdict(thresholds.map(each => each.status))
   Verdict { service: question.service, release: question.release, verdict, thresholds }
 }

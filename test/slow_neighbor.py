@@ -7,7 +7,7 @@ import subprocess
 import time
 import urllib.parse
 
-from client import PORT, Team, call, long_name, psql_command, send, sql, start, window
+from client import PASSWORD, PORT, Team, call, long_name, psql_command, send, sql, start, threshold, window
 
 MANY = 40
 
@@ -45,9 +45,9 @@ def slow_searches(ours, theirs):
 
 
 @contextlib.contextmanager
-def windows_locked():
+def locked(table):
     with subprocess.Popen(psql_command(), stdin=subprocess.PIPE, stdout=subprocess.PIPE, text=True) as psql:
-        print("begin; lock table metric_window; select 'locked';", file=psql.stdin, flush=True)
+        print(f"begin; lock table {table}; select 'locked';", file=psql.stdin, flush=True)
         assert psql.stdout.readline() == "locked\n"
         yield
 
@@ -56,7 +56,7 @@ def stuck_reads(ours, theirs):
     """Whichever read is slow, other teams go on, and its own caller's reads all get a turn."""
     [id] = theirs.store("v1", [window(0, "canary")])[1]["ids"]
     for path in ["/windows", "/windows/count", f"/windows/{id}", f"/windows/{id}/comparison", "/comparisons"]:
-        with windows_locked():
+        with locked("metric_window"):
             stuck = [send(theirs.owner, "GET", theirs.path + path) for _ in range(MANY)]
             let_them_start()
             assert ours.get("/people")[0] == 200
@@ -66,7 +66,7 @@ def stuck_reads(ours, theirs):
 
 
 def read_that_gets_no_turn(team):
-    with windows_locked():
+    with locked("metric_window"):
         stuck = [send(team.owner, "GET", f"{team.path}/windows") for _ in range(4)]
         while sql(RUNNING + "and wait_event_type = 'Lock'") != "4":
             time.sleep(0.02)
@@ -78,11 +78,40 @@ def read_that_gets_no_turn(team):
     assert team.get("/people")[0] == 200
 
 
+def stuck_verdicts(team):
+    """Verdicts hold up no write, leave room for other teams' verdicts, and aren't sent to a revoked key."""
+    team.set_thresholds([threshold()])
+    new_key = {"label": "gates", "password": PASSWORD}
+    keys = [call(team.owner, "POST", f"{team.path}/keys", new_key)[1] for _ in range(MANY)]
+    with locked("threshold_list"):
+        stuck = [send(key["key"], "GET", f"{team.path}/verdict?service=checkout&release=v2") for key in keys]
+        let_them_start()
+        [id] = team.store("v2", [window(0, "canary")])[1]["ids"]
+        for path in [f"/windows/{id}", f"/keys/{keys[0]['id']}"]:
+            assert send(team.owner, "DELETE", team.path + path).getresponse().status == 204
+        assert are_all_waiting(stuck[1:])
+        assert sql(RUNNING + "and wait_event_type = 'Lock'") == "2"
+    assert [each.getresponse().status for each in stuck] == [401] + [200] * (MANY - 1)
+
+
+def stuck_verdicts_of_many_teams():
+    teams = [Team(f"asker{number}") for number in range(10)]
+    with locked("threshold_list"):
+        stuck = [send(each.key, "GET", f"{each.path}/verdict?service=a&release=b") for each in teams * 2]
+        let_them_start()
+        assert [each.store("v1", [window(0)])[0] for each in teams] == [201] * 10
+        assert are_all_waiting(stuck)
+        assert sql(RUNNING + "and wait_event_type = 'Lock'") == "4"
+    assert [each.getresponse().status for each in stuck] == [200] * 20
+
+
 server = start(PORT)
 try:
     teams = Team("quiet"), Team("noisy")
     stuck_reads(*teams)
     read_that_gets_no_turn(teams[1])
+    stuck_verdicts(teams[1])
+    stuck_verdicts_of_many_teams()
     slow_searches(*teams)
 finally:
     server.kill()
