@@ -62,10 +62,25 @@ Judged is Json { writes_null = true }
 data Verdict is Json { service: Name, release: Name, verdict: Status, thresholds: List<Judged> }
 
 pub fn show_verdict(asker: Asker, _: Understood<Question>, question: Question) -> Verdict {
-  thresholds = turns.run_verdict(asker.team, () => tallies(asker, question)).map(judged)
+  tallies = turns.run_verdict(asker.team, () => tally_canaries(asker, question))
 
   // After a long wait for its turn, it may have judged windows that came after the asker left.
   asker.check_still_in_team()
+  answer(question, tallies)
+}
+
+fn answer(question: Question, tallies: [Tally]) -> Verdict {
+  // No threshold is left out, and each is sent with the status that its own counts call for.
+  claim result.thresholds.size == tallies.size
+  claim every at, tally in tallies {
+    identical(result.thresholds[at].threshold.value, tally.threshold)
+      and result.thresholds[at].counts.value == tally.counts
+      and result.thresholds[at].status == judging.status(tally.threshold, tally.counts)
+  }
+
+  claim result.verdict == judging.verdict(result.thresholds.map(each => each.status))
+
+  thresholds = tallies.map(judged)
   verdict = judging.verdict(thresholds.map(each => each.status))
   Verdict { service: question.service, release: question.release, verdict, thresholds }
 }
@@ -80,12 +95,12 @@ fn judged(tally: Tally) -> Judged {
 }
 
 // Only a batch of windows is in memory at a time.
-fn tallies(asker: Asker, question: Question) -> List<Tally> {
-  var so_far = List<Tally>(), latest_baseline = List<Window>()
+fn tally_canaries(asker: Asker, question: Question) -> List<Tally> {
+  var tallies = List<Tally>(), latest_baseline = List<Window>()
   db.each_batch<Evidence>(evidence(asker, question), batch => {
     for row in take batch {
       if row.thresholds is some(list) {
-        so_far = list.value.map(each => Tally(each))
+        tallies = list.value.map(each => Tally(each))
         continue
       }
 
@@ -94,13 +109,13 @@ fn tallies(asker: Asker, question: Question) -> List<Tally> {
         :baseline => latest_baseline = [found]
         :canary => {
           comparison = pairing.compare(found, latest_baseline)
-          for edit tally in so_far { tally.add(comparison) }
+          for edit tally in tallies { tally.add(comparison) }
         }
       }
     }
   })
 
-  so_far
+  tallies
 }
 
 // A row has either the thresholds, or all of a window's columns.
