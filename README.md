@@ -1,6 +1,6 @@
 # Baseline Window Archive
 
-An HTTP service that stores each release's metric windows in Postgres. Pipelines store windows, and engineers search them. For each canary window, the archive picks the nearest earlier baseline window with the same traffic mix and length, and reports the differences. A team sees only its own services.
+An HTTP service that stores each release's metric windows in Postgres. Pipelines store windows, and engineers search them. For each canary window, the archive picks the nearest earlier baseline window with the same traffic mix and length, and reports the differences. Owners set thresholds on those, and a pipeline asks whether its release passes them. A team sees only its own services.
 
 The pipeline says which windows are baselines, and a canary is never compared with its own release. Of two equally near baselines, the one whose release name sorts last by bytes wins, so v9 beats v10.
 
@@ -40,6 +40,48 @@ curl -sG $team/comparisons --oauth2-bearer $token --data-urlencode 'filter=servi
 
 Each item has a `status` of `paired` or `unpaired`, the `canary`, the `baseline`, and `differences` such as `{"figure":"p99","baseline":200,"canary":250,"change":50,"percent":25}`.
 
+**Round measured mixes to whole percents** before you store them, and keep their total at 100. Mixes only match if every share is equal, so a canary at 80.13% reads isn't paired with a baseline at 79.94%, and an unpaired canary can't be judged.
+
+## Gating a pipeline on the verdict
+An owner sets a service's thresholds once. This one lets p99 rise by up to 10%:
+
+```sh
+curl -s -X PUT $team/thresholds --oauth2-bearer $token --json '{"service": "checkout", "thresholds": [
+  {"metric": "latency_ms", "figure": "p99", "worse": "higher", "allowed_percent": 10}]}'
+```
+
+After it has stored its canaries, the pipeline asks with its key. It should **only go on for `pass`,** since `inconclusive` means that there's too little evidence, and a request that fails gives no verdict at all. Here it stops, because p99 rose by 25%:
+
+```sh
+trial_started=2027-01-07T09:30:00Z
+verdict=$(curl -fsSG $team/verdict --oauth2-bearer $key --data-urlencode service=checkout \
+  --data-urlencode release=v2 --data-urlencode since=$trial_started | field verdict)
+if [ "$verdict" != pass ]; then
+  echo "Stopping the rollout: ${verdict:-no verdict}"
+  exit 1
+fi
+```
+
+`since` is optional. It leaves out canaries that start before it, so that a second trial is judged alone, and never limits their baselines.
+
+| A threshold's field | What it says |
+|-|-|
+| `metric`, `figure` | Which figure it judges |
+| `worse` | Whether `higher` or `lower` is worse |
+| `allowed_change`, `allowed_percent` | How far the figure may move that way. Give either or both |
+| `tolerated` | How many bad canaries to put up with, by default 0 |
+| `min_windows` | How many good ones are needed, by default 1 |
+
+Each canary of the threshold's metric counts as one of these:
+- `unpaired`, if it has no baseline;
+- `missing`, if it or its baseline lacks the figure;
+- `breached`, if the figure moved the worse way by more than every allowance that's given. Where the comparison's `percent` is null, any such move exceeds `allowed_percent`;
+- `within`, otherwise.
+
+A threshold's `status` is `fail` if `breached` exceeds `tolerated`. It's `pass` if `breached`, `unpaired` and `missing` together don't, and `within` is at least `min_windows`. The `verdict` is `fail` if any threshold fails, and `pass` if there's at least one and all pass. Anything else is `inconclusive`, as is an unknown service or release.
+
+The reply has `service`, `release`, `verdict` and `thresholds`. Each of those has its settings, its `status`, the four counts, and `worst`. That's the id of the breached canary with the largest change, the earliest if several tie, or null. `GET /windows/:id/comparison` shows what happened to it.
+
 ## Routes
 | Route | Who | What it does |
 |-|-|-|
@@ -58,7 +100,10 @@ These are under `/teams/:team`. An owner can do all that an engineer can.
 | `GET /windows/:id` | engineer | Returns one window |
 | `GET /comparisons` | engineer | Searches the canary windows, and compares each with its baseline |
 | `GET /windows/:id/comparison` | engineer | Compares one canary window |
+| `GET /verdict` | pipeline or engineer | Takes `service`, `release` and optionally `since`, and judges that release's canaries |
+| `GET /thresholds` | engineer | Takes `service`, and returns its thresholds in the order set |
 | `GET /people` | engineer | Lists the team's people |
+| `PUT /thresholds` | owner | Takes a `service` and up to 100 `thresholds`, and replaces its whole list. An empty list clears it |
 | `DELETE /windows/:id` | owner | Deletes a window |
 | `POST /invitations` | owner | Takes a `role` of `engineer` or `owner` and the caller's `password`, and returns a `code` |
 | `PUT /people/:id` | owner | Takes a `role` and the caller's `password`, and gives a person that role |
@@ -69,7 +114,7 @@ These are under `/teams/:team`. An owner can do all that an engineer can.
 
 A search takes a `filter`, such as `metric in ("errors", "latency_ms") and starts_at >= 2027-01-07T09:00:00Z`, and a `sort`, such as `service,-starts_at`. Both can use `id`, `service`, `release`, `metric`, `kind`, `starts_at`, `ends_at` and `length_seconds`, and `mix` and `figures` as JSON text. A filter has `=`, `!=`, `<`, `<=`, `>`, `>=`, `in`, `contains`, `starts_with`, `like`, `and`, `or` and `not`. The default order is by `starts_at`.
 
-`GET /windows`, `GET /windows/count` and `GET /comparisons` take only `filter`, `sort`, `limit` and `after`, and the count ignores the last two. Any other parameter, even an empty one, gets 400 with a message that names it. So to find one service, write `filter=service = "checkout"`, and not `service=checkout`.
+`GET /windows`, `GET /windows/count` and `GET /comparisons` take only `filter`, `sort`, `limit` and `after`, and the count ignores the last two. Any other parameter, even an empty one, gets 400 with a message that names it. So to find one service, write `filter=service = "checkout"`, and not `service=checkout`. `GET /thresholds` and `GET /verdict` also name any parameter that's missing, malformed or unknown.
 
 A list has up to 100 `items`, or fewer if you pass a `limit`. Pass its `next` as `after` to get the following page. An error has an `error` code and a `message`. To retry a batch safely, send the same `Idempotency-Key` header within a day.
 
@@ -82,16 +127,20 @@ A proof sees what the server asks the database, but not which rows a statement r
 - Every figure of either window is reported once, in order of name. Its change is the canary's value minus the baseline's, and its percentage is that as a share of the baseline's size, both in floating point. There's neither if one window lacks the figure, and otherwise the percentage is only missing if the baseline is zero or the result overflows. A change is positive exactly for a rise and negative exactly for a fall, and a percentage never has the opposite sign.
 - Reading a mix keeps each class's share, and drops only classes with no traffic. Equal mixes are written with the same shares in the same order, which the database relies on to match them.
 - The database is handed each window of a batch once, with the service, release, metric, kind, start, length, mix and figures that were read from the request, and an end that agrees with them. The pipeline only gets their ids, in order, if that insert succeeded and the quota check passed for that many windows. The quota check itself, and reading and writing the JSON, are only tested.
-- A request only gets a team's windows after its caller has been looked up in the team in the path, and was found to have a role that's allowed. That covers every route that uses the three `windows` methods in src/access.stet. The lookup itself is only tested, and so is that those rows are only that team's.
+- A canary's comparison makes it `unpaired`, `missing`, `breached` or `within` by the rules above. It's only `within` or `breached` if it has a baseline and both have the figure, and never `breached` if the figure got no worse.
+- Counting a canary adds one to just that count, and only for a threshold on its metric. It replaces the worst so far exactly when it's a larger breach, or an equal one that's earlier. That every canary is counted once, with its own baseline, is only tested, and so is that the reply's `worst` is the one that was kept.
+- Each threshold that was counted is sent with its counts and the status that they call for, and the verdict follows from those statuses. A threshold that passes has at least one good canary, and would still pass if all that couldn't be judged had breached. That the thresholds counted are the ones that were set is only tested, and so is writing the JSON.
+- A request only gets a team's windows or thresholds after its caller has been looked up in the team in the path, and was found to have a role that's allowed. That covers every route that uses the `windows` and `threshold_lists` methods in src/access.stet. For a verdict, the proof only says that such a lookup succeeded earlier in the request, and not that the rows are of the team that it found. The lookup itself is only tested, and so is that those rows are only that team's.
 
-**Checked when it's built or tested:** only src/access.stet can name a table. Only the routes that store and delete windows use its methods for writing them, and no statement updates a stored window. A route can't invite someone, set a role or make a key without a `Confirmed`, which only `Owner.confirm` can make. That function is proved to succeed only if the library accepted a password for its owner. The library's check, its limit on guesses, and that the password is the one in this request are only tested.
+**Checked when it's built or tested:** only src/access.stet can name a table. Only the routes that store and delete windows use its methods for writing them, and no statement updates a stored window. Only the verdict's route uses its methods for a caller who may be either a key or a person. A route can't invite someone, set a role or make a key without a `Confirmed`, which only `Owner.confirm` can make. That function is proved to succeed only if the library accepted a password for its owner. The library's check, its limit on guesses, and that the password is the one in this request are only tested.
 
 **Checked by the database on every write:** windows of one release and metric never overlap. Every new key has a maker, who can't be removed from its team while the key is still in it.
 
 **Only tested:**
 - **Against a plain list of windows,** with times that differ by a microsecond and results of several pages: the database's search for the nearest baseline, overlaps, quotas, reading windows back, and random filters, sorts, counts and pages. Filters and sorts on `mix` and `figures` only have a few examples.
+- **Against the comparisons that an engineer can read:** a verdict's counts, statuses and `worst`, for random windows, thresholds and `since`.
 - **Against a plain list of people and keys:** who gets into a team after random invitations, changes of role, removals and revocations.
 - **With random names and escapes:** that a search refuses each parameter that it doesn't know.
-- **That no reply depends on another team's windows.** One scene is played with and without them, and then every route is tried and its replies compared byte for byte, including refusals and stores. Random requests are compared in the same way, apart from new ids and the date header. How long a reply takes does depend on other teams, and can hint at their names (see NOTES.md).
-- **On the built server,** by scripts that need `psql`: that a search or a page of comparisons reads only a few times as many rows as its team has, even beside a much larger team; that one person's slow reads don't hold up other teams; and that busy keys can't hold up their revocation or their maker's removal, and store nothing after it.
-- **By examples and simulations:** that every route keeps roles apart; that a batch is stored whole and once, through crashes and races; that a person and their keys go together, through those too; the upgrade of old keys; and names, accounts, invitations and keys.
+- **That no reply depends on another team's windows or thresholds.** One scene is played with and without their windows, and then every route is tried and its replies compared byte for byte, including refusals and stores. Random requests are compared in the same way, apart from new ids and the date header. Only those cover thresholds and verdicts, since the scene has none. How long a reply takes does depend on other teams, and can hint at their names (see NOTES.md).
+- **On the built server,** by scripts that need `psql`: that a search, a page of comparisons or a verdict reads only a few times as many rows as its team has, even beside a much larger team; that one person's slow reads don't hold up other teams; that a verdict on 20,000 canaries takes under ten seconds; that slow verdicts hold up no write, and aren't sent to a key that was revoked meanwhile; and that busy keys can't hold up their revocation or their maker's removal, and store nothing after it.
+- **By examples and simulations:** that every route keeps roles apart; that a batch is stored whole and once, through crashes and races; that a person and their keys go together, through those too; that a list of thresholds is checked, and replaced whole; that a verdict is of one moment, while others set thresholds, store and delete; the upgrade of old keys; and names, accounts, invitations and keys.
