@@ -115,9 +115,9 @@ pub Asker is verbs.Caller<Text> {
   }
 }
 
-// Fails if they've been removed or revoked since they were admitted.
-pub fn Asker.check_still_in_team(self) {
-  _ = db.snapshot(tx => Asker.admit(@caller, InTeam { team: @team.id }, edit tx))
+// Returns them with the role that they have now, or fails if they've been removed or revoked.
+pub fn Asker.admit_again(self) -> Asker {
+  db.snapshot(tx => Asker.admit(@caller, InTeam { team: @team.id }, edit tx))
 }
 
 // A person in the team, which includes its owners.

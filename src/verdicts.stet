@@ -62,10 +62,17 @@ Judged is Json { writes_null = true }
 data Verdict is Json { service: Name, release: Name, verdict: Status, thresholds: List<Judged> }
 
 pub fn show_verdict(asker: Asker, _: Understood<Question>, question: Question) -> Verdict {
-  tallies = turns.run_verdict(asker.team, () => tally_canaries(asker, question))
+  tallies = turns.run_verdict(asker.team, () => {
+    tally_canaries(asker, question) catch error.Error(refusal) {
+      // The statement gets 404 if the asker left, or got another role, while it waited for its
+      // turn.
+      if refusal.status != 404 { fail refusal }
+      tally_canaries(asker.admit_again(), question)
+    }
+  })
 
-  // After a long wait for its turn, it may have judged windows that came after the asker left.
-  asker.check_still_in_team()
+  // They may also have left while it ran.
+  _ = asker.admit_again()
   answer(question, tallies)
 }
 

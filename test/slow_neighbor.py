@@ -78,20 +78,40 @@ def read_that_gets_no_turn(team):
     assert team.get("/people")[0] == 200
 
 
+def add_engineer(team, name):
+    """Returns their token, and their path in the team."""
+    token = call(None, "POST", "/join", {"name": name, "password": PASSWORD})[1]["token"]
+    known = {each["id"] for each in team.all("/people")}
+    code = call(team.owner, "POST", f"{team.path}/invitations", {"role": "engineer", "password": PASSWORD})[1]["code"]
+    call(token, "POST", "/invitations/accept", {"code": code})
+    [id] = {each["id"] for each in team.all("/people")} - known
+    return token, f"/people/{id}"
+
+
 def stuck_verdicts(team):
-    """Verdicts hold up no write, leave room for other teams' verdicts, and aren't sent to a revoked key."""
+    """Verdicts hold up no write, leave room for other teams' verdicts, and only go to those still in the team."""
     team.set_thresholds([threshold()])
     new_key = {"label": "gates", "password": PASSWORD}
     keys = [call(team.owner, "POST", f"{team.path}/keys", new_key)[1] for _ in range(MANY)]
+    (removed, removed_path), (promoted, promoted_path) = add_engineer(team, "removed"), add_engineer(team, "promoted")
+
+    def ask(token):
+        return send(token, "GET", f"{team.path}/verdict?service=checkout&release=v2")
+
     with locked("threshold_list"):
-        stuck = [send(key["key"], "GET", f"{team.path}/verdict?service=checkout&release=v2") for key in keys]
+        running = [ask(key["key"]) for key in keys[:2]]
+        let_them_start()
+        queued = [ask(token) for token in [key["key"] for key in keys[2:]] + [removed, promoted]]
         let_them_start()
         [id] = team.store("v2", [window(0, "canary")])[1]["ids"]
-        for path in [f"/windows/{id}", f"/keys/{keys[0]['id']}"]:
+        for path in [f"/windows/{id}", f"/keys/{keys[0]['id']}", f"/keys/{keys[2]['id']}", removed_path]:
             assert send(team.owner, "DELETE", team.path + path).getresponse().status == 204
-        assert are_all_waiting(stuck[1:])
+        promotion = {"role": "owner", "password": PASSWORD}
+        assert send(team.owner, "PUT", team.path + promoted_path, promotion).getresponse().status == 204
+        assert are_all_waiting(running + queued)
         assert sql(RUNNING + "and wait_event_type = 'Lock'") == "2"
-    assert [each.getresponse().status for each in stuck] == [401] + [200] * (MANY - 1)
+    statuses = [each.getresponse().status for each in running + queued]
+    assert statuses == [401, 200, 401] + [200] * (MANY - 3) + [404, 200], statuses
 
 
 def stuck_verdicts_of_many_teams():
