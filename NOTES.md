@@ -1,13 +1,13 @@
 # Notes
 
 ## Open questions
-None.
+- What should a rename do if a window of `from` overlaps one of `to`, of the same metric? The ticket says that every window moves and that `to` may have some, but that would break rule 4, and dropping either window would break rule 13. For now the whole rename gets 409 `overlap`, and the owner can delete one of the two and ask again.
 
 ## Rules that must always hold
 1. My canary is only compared with a baseline window of another release of the same service and metric, with its traffic mix and length, that ended no later than it started.
 2. The baseline is the nearest such window. My canary is reported as unpaired exactly when there is none.
 3. The differences that I'm shown are the canary's figures minus the baseline's. A figure that's missing is never taken for zero.
-4. Two windows of one release and metric never overlap, even if pipelines store them at the same moment.
+4. Two windows of one release and metric never overlap, even if pipelines store them at the same moment, or an owner renames a release.
 5. Nobody outside my team sees or changes its windows. Once someone is out of it, neither they nor any key that they made can. My searches, counts and pages come out as if other teams' services didn't exist.
 6. Windows that my pipeline was told are stored stay stored, once each, until an owner deletes them. If it was refused, none of that batch is stored.
 7. A session alone, without its password, can never give anyone a place, a role or a key in my team.
@@ -15,6 +15,8 @@ None.
 9. A release never passes for want of evidence. If it passes, it would still pass if every canary that couldn't be judged had breached.
 10. A verdict's counts agree with the comparisons that I can read.
 11. My thresholds and verdicts never depend on another team's, or on its windows.
+12. A rename moves all of a release's windows, or, if it's refused, none. No reply shows it half done.
+13. A rename changes nothing about a window but its release, and neither loses nor repeats one.
 
 ## Other rules
 - A window includes its start and not its end, so two may touch. An overlap gets 409 `overlap`, whatever the windows' kinds or mixes, and so does the same window sent again without an idempotency key.
@@ -25,7 +27,7 @@ None.
 - The pipeline says which windows are baselines, window by window. So a release has canary windows while it's on trial, and baseline windows once it's the old version. Release names are never ranked by age, and an earlier canary window is never used as a baseline.
 - A canary is never compared with its own release, since that would hide a regression. So one of that release's baseline windows may lie between a canary and its baseline.
 - Of two equally near baselines, the one whose release name sorts last by bytes wins, whichever arrived first.
-- Pairs are worked out on each read, so storing a nearer baseline or deleting one changes them. A baseline may be of any age, and may serve several canaries. A search's filter picks canaries, and never limits their baselines.
+- Pairs are worked out on each read, so storing a nearer baseline, deleting one or renaming a release changes them. A baseline may be of any age, and may serve several canaries. A search's filter picks canaries, and never limits their baselines.
 - Asking for the comparison of a baseline window gets 404 `not_a_canary`.
 - A threshold's `metric` and `figure` are named as in a window. Its allowances are from 0 to 1e100, `tolerated` from 0 to 1,000,000, and `min_windows` from 1 to 1,000,000. No two of a service's share a metric, figure and `worse`. A bad list gets 400, and changes nothing.
 - A canary breaches a threshold only if its figure moved the worse way by more than every allowance that's given, going by the `change` and `percent` that its comparison reports. Where `percent` is null, any move the worse way exceeds `allowed_percent`.
@@ -33,6 +35,8 @@ None.
 - A verdict's `since` leaves out canaries that start before it, and never limits their baselines. An empty `since` gets 400, so that a pipeline's unset variable can't bring back an earlier trial.
 - A service that has no thresholds has an empty list of them, and its releases are `inconclusive`. So is a release that has no canaries. Neither gets 404.
 - A service or a release exists by having windows, though a service may have thresholds before that. Its name belongs to the team, so two teams may each have a "checkout".
+- An owner's rename gives every window of one service's release `from`, of either kind, to the release `to`, which may already have some. It takes no password, and uses none of the quota. The old name isn't remembered, so a later batch that's sent under it is stored under it.
+- A rename's three names follow the rules for names in a window. A missing or bad one gets 400, and so does a `to` that equals `from`. Otherwise, if the service has no windows of `from`, it gets 404.
 - Names in a window have 1 to 200 bytes, with no control characters and no space at either end, in ASCII or beyond it. They're matched exactly and sorted by bytes, so v10 comes before v9.
 - A request that rule 8 covers is refused for its first unknown parameter, whatever else is wrong with it. A caller who would get 401, or 404 for being outside the team, still gets that.
 - Windows that a sort leaves tied are ordered by `id`, in the direction of the sort's last field.
