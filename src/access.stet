@@ -298,11 +298,14 @@ Windows is tables.OfTenant {
   name = "metric_window"
   tenant_column = "team"
 
-  // A window stays as it was stored. `stet test` rejects a statement that would change one.
+  // A window stays as it was stored, but for its release. `stet test` rejects a statement that
+  // would change anything else.
   fixed = [
-    "id", "service", "release", "metric", "kind", "starts_at", "ends_at", "length_seconds", "mix",
-    "figures",
+    "id", "service", "metric", "kind", "starts_at", "ends_at", "length_seconds", "mix", "figures",
   ]
+
+  // A list of thresholds is found by a name too, but clearing one leaves every window.
+  outlives = ["service", "release"]
 }
 
 pub Windows is row_ids.Table {

@@ -4,6 +4,7 @@ import server/scenarios
 import server/test_db
 import ./accounts { password_of, sign_up }
 import ./main { with_server }
+import ./renaming { rename }
 import ./searching { get }
 import ./setting { p99_with, set_list }
 import ./storing { Archive, Sample, start_archive }
@@ -31,6 +32,9 @@ fn set_up_team(name: Str) -> Customer {
     :form,
   )
   baseline_and_canaries(archive, "{name}-service")
+
+  _ = archive.store("HEAD", [Sample { minute: 30, kind: :canary }], "{name}-service")
+  expect rename(archive, "HEAD", "v3", "{name}-service").status() == 200
 
   canary_id = get(archive, "/comparisons").text_at("items.0.canary.id")
   _ = get(archive, "/windows/{canary_id}/comparison")

@@ -16,6 +16,7 @@ import ./database
 import ./invitations
 import ./pipeline_keys
 import ./quota
+import ./renaming
 import ./searching
 import ./setting
 import ./storing
@@ -50,9 +51,9 @@ claim before access.Owner.threshold_lists(owner) inside http.run_route {
 claim before access.Asker.windows(_) inside http.run_route { access.Asker.admit returned _ }
 claim before access.Asker.threshold_lists(_) inside http.run_route { access.Asker.admit returned _ }
 
-// Only these two handlers can write to windows.
+// Only these three handlers can write to windows.
 claim never uses access.Pipeline.windows except [storing.store]
-claim never uses access.Owner.windows except [storing.delete_window]
+claim never uses access.Owner.windows except [storing.delete_window, renaming.rename_release]
 
 // A key reads nothing but verdicts.
 claim never uses access.Asker.windows except [verdicts.show_verdict]
@@ -64,6 +65,7 @@ fn add_routes(edit router: http.Router<Text>) {
   invitations.add_routes(edit router)
   pipeline_keys.add_routes(edit router)
   storing.add_routes(edit router)
+  renaming.add_routes(edit router)
   searching.add_routes(edit router)
   comparing.add_routes(edit router)
   setting.add_routes(edit router)

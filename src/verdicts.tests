@@ -9,7 +9,7 @@ import ./storing { Archive, Sample, start_archive }
 with scenarios
 
 // 2027-01-07T09:00:00Z, as a Sample's minute.
-const nine = 6 * 1_440 + 540
+pub const nine = 6 * 1_440 + 540
 
 fn sample(metric: Str, figure: Str, value: F64, minute: Int) -> Sample {
   Sample { metric, minute, figures: json.object().put(figure, value).finish() }
@@ -49,7 +49,7 @@ pub fn ask(archive: Archive, query: Str = "service=checkout&release=v2") -> Repl
 }
 
 // Describes a verdict and each of its thresholds, leaving out the counts that are 0.
-fn summary(reply: Reply) -> Text {
+pub fn summary(reply: Reply) -> Text {
   expect reply.status() == 200
   var text = reply.text_at("verdict")
   for at in 0..reply.int_at("thresholds.size") {
@@ -63,7 +63,7 @@ fn summary(reply: Reply) -> Text {
   text
 }
 
-fn worst(reply: Reply) -> Text { reply.text_at("thresholds.0.worst") }
+pub fn worst(reply: Reply) -> Text { reply.text_at("thresholds.0.worst") }
 
 test "a release passes until a canary breaches, and `since` leaves out earlier canaries" {
   with_server(() => {

@@ -1,0 +1,179 @@
+import server/scenarios { Reply, TestClient, anonymous }
+import ./main { with_server, with_settings }
+import ./searching { get }
+import ./setting { p99_threshold, set_list }
+import ./storing { Archive, Sample, start_archive }
+import ./verdicts { ask, nine, summary, worst }
+
+with scenarios
+
+pub fn rename(archive: Archive, from: Str, to: Str, service: Str = "checkout") -> Reply {
+  body = json.object().put("service", service).put("from", from).put("to", to).finish()
+  archive.send_rename(archive.team.owner, body)
+}
+
+fn Archive.send_rename(self, caller: TestClient, body: Str) -> Reply {
+  caller.post("{@team.path}/releases/rename", body)
+}
+
+// These start `minute` minutes after 09:00.
+fn baseline(minute: Int, p99: Int = 200) -> Sample {
+  Sample { minute: nine + minute, figures: "\{\"p99\":{p99}}" }
+}
+
+fn canary(minute: Int, p99: Int = 200) -> Sample {
+  Sample { ..baseline(minute, p99), kind: :canary }
+}
+
+fn with_v1(name: Str) -> Archive {
+  archive = start_archive(name)
+  expect archive.store("v1", [baseline(0)]).status() == 201
+  expect set_list(archive, [p99_threshold]).status() == 204
+  archive
+}
+
+fn Archive.count(self, release: Str) -> Int {
+  get(self, "/windows/count", "release = \"{release}\"").int_at("count")
+}
+
+fn Archive.all_windows(self) -> Text { get(self, "/windows").json_at("items") }
+
+test "a renamed release's windows keep all but their release, and count toward its verdict" {
+  with_server(() => {
+    archive = with_v1("ann")
+    stored = archive.store("HEAD", [canary(10, p99: 205), canary(20, p99: 210)])
+    paths: List<Text> = [0, 1].map(at => "/windows/{stored.text_at("ids.{at}")}")
+    wanted = paths.map(path => get(archive, path).body.replace(`"HEAD"`, `"v2"`))
+    expect summary(ask(archive)) == "inconclusive; inconclusive"
+
+    reply = rename(archive, "HEAD", "v2")
+    expect reply.status() == 200 and reply.body == `{"renamed":2}`
+    expect paths.map(path => get(archive, path).body) == wanted
+    expect archive.count("HEAD") == 0 and get(archive, "/windows/count").int_at("count") == 3
+    expect summary(ask(archive)) == "pass; pass within 2"
+    expect summary(ask(archive, "service=checkout&release=HEAD")) == "inconclusive; inconclusive"
+    expect rename(archive, "HEAD", "v2").status() == 404
+  })
+}
+
+test "renamed canaries join those that the release already has, and can fail it" {
+  with_server(() => {
+    archive = with_v1("ann")
+    breach = archive.store("HEAD", [canary(10, p99: 260)]).text_at("ids.0")
+    _ = archive.store("v2", [canary(30, p99: 205)])
+    expect summary(ask(archive)) == "pass; pass within 1"
+
+    expect rename(archive, "HEAD", "v2").int_at("renamed") == 1
+    reply = ask(archive)
+    expect summary(reply) == "fail; fail within 1 breached 1" and worst(reply) == breach
+  })
+}
+
+test "a baseline that's renamed into a canary's own release is no longer its baseline" {
+  with_server(() => {
+    archive = with_v1("ann")
+    _ = archive.store("HEAD", [baseline(10, p99: 300)])
+    id = archive.store("v2", [canary(30, p99: 300)]).text_at("ids.0")
+    before = get(archive, "/windows/{id}/comparison")
+    expect before.text_at("baseline.release") == "HEAD"
+      and before.int_at("differences.0.change") == 0
+
+    expect rename(archive, "HEAD", "v2").status() == 200
+    after = get(archive, "/windows/{id}/comparison")
+    expect after.text_at("baseline.release") == "v1" and after.int_at("differences.0.change") == 100
+  })
+}
+
+test "a rename takes every kind and metric, and leaves other services and teams alone" {
+  with_server(() => {
+    (ours, theirs) = (with_v1("ann"), start_archive("bo"))
+    _ = ours.store("HEAD", [canary(10), Sample { ..baseline(30), metric: "errors" }])
+    id = ours.store("HEAD", [canary(10)], service: "search").text_at("ids.0")
+    for release in ["HEAD", "v7"] { expect theirs.store(release, [canary(10)]).status() == 201 }
+    before = (get(ours, "/windows/{id}").body, theirs.all_windows())
+
+    expect rename(ours, "HEAD", "v2").int_at("renamed") == 2
+    expect rename(ours, "v7", "v8").status() == 404
+    expect (get(ours, "/windows/{id}").body, theirs.all_windows()) == before
+  })
+}
+
+test "only the team's owner renames, and only with three good names" {
+  with_server(() => {
+    archive = with_v1("ann")
+    _ = archive.store("HEAD", [canary(10)])
+    before = archive.all_windows()
+    body = `{"service":"checkout","from":"HEAD","to":"v2"}`
+    for (caller, status) in [
+      (archive.team.add_person("bo", :engineer), 403),
+      (copy archive.pipeline, 401),
+      (anonymous(), 401),
+      (start_archive("cy").team.owner, 404),
+    ] {
+      expect archive.send_rename(caller, body).status() == status
+    }
+
+    var refused: List<(Text, Reply)> = [
+      ("to", rename(archive, "HEAD", "HEAD")),
+      ("to", rename(archive, "v7", "v7")),
+    ]
+    for name in ["", " v2", "v\n2", "v2\u{a0}", "v".repeat(201)] {
+      refused.push(("service", rename(archive, "HEAD", "v2", service: name)))
+      refused.push(("from", rename(archive, name, "v2")))
+      refused.push(("to", rename(archive, "HEAD", name)))
+    }
+
+    for (field, without) in [
+      ("service", `{"from":"HEAD","to":"v2"}`),
+      ("from", `{"service":"checkout","to":"v2"}`),
+      ("to", `{"service":"checkout","from":"HEAD"}`),
+    ] {
+      refused.push((field, archive.send_rename(archive.team.owner, without)))
+    }
+
+    for (field, reply) in refused {
+      expect reply.status() == 400 and reply.text_at("field") == field
+    }
+
+    expect archive.all_windows() == before
+  })
+}
+
+test "the old name isn't remembered" {
+  with_server(() => {
+    archive = with_v1("ann")
+    _ = archive.store("HEAD", [canary(10)])
+    expect rename(archive, "HEAD", "v2").status() == 200
+    expect archive.store("HEAD", [canary(60)]).status() == 201
+    expect archive.count("HEAD") == 1 and archive.count("v2") == 1
+  })
+}
+
+test "a rename that would make two windows overlap is refused whole, until one is deleted" {
+  with_server(() => {
+    archive = with_v1("ann")
+    _ = archive.store("HEAD", [canary(10), canary(20), canary(30)])
+
+    // These only touch them, or are of another metric.
+    _ = archive.store("v2", [canary(0), canary(50), Sample { ..canary(20), metric: "errors" }])
+    clash = archive.store("v2", [Sample { ..baseline(39), mix: `{"read":100}` }]).text_at("ids.0")
+    before = archive.all_windows()
+    reply = rename(archive, "HEAD", "v2")
+    expect reply.status() == 409 and reply.text_at("error") == "overlap"
+    expect archive.all_windows() == before
+
+    expect archive.team.owner.delete("{archive.team.path}/windows/{clash}").status() == 204
+    expect rename(archive, "HEAD", "v2").int_at("renamed") == 3
+  })
+}
+
+test "a rename needs no room in the quota, and frees none" {
+  with_settings(["MAX_WINDOWS_PER_TEAM=3"], () => {
+    archive = with_v1("ann")
+    _ = archive.store("HEAD", [canary(10)])
+    expect rename(archive, "HEAD", "v2").status() == 200
+    expect archive.store("v2", [canary(20)]).status() == 201
+    expect rename(archive, "v2", "v3").status() == 200
+    expect archive.store("v3", [canary(30)]).text_at("error") == "too_many_windows"
+  })
+}
