@@ -56,3 +56,4 @@
 - A batch that would take a team over its quota gets 409 `too_many_windows`.
 - Each copy of the server runs four of a person's reads at a time. The rest wait, and get 429 `busy` after 25 s. The same goes for a key's.
 - Each copy also works out two of a team's verdicts at a time, and four in all unless `SQL_POOL` is set. The rest wait, so two teams' very large verdicts can hold up other verdicts, though nothing else. A request for one may take an hour, and is refused if its caller has left the team by the time that it's ready.
+- While a rename runs, its team's other writes wait, and its reads don't. A write that's still waiting at the end of its 30 s gets 429 `busy` or 503. Writes that are sent to the same copy of the server hold up no other team meanwhile. On another copy, each takes a connection to the database, so a dozen of them can hold up that copy until the rename ends.

@@ -101,7 +101,7 @@ fn main() {
         access.sign_in,
         http.coded_errors,
         add_routes,
-        order: turns.InTurns {},
+        order: turns.InTurns { max_body: http_config.max_body },
       )
     }
   })

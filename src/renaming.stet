@@ -7,6 +7,7 @@ import server/verbs { Verbs }
 import ./access { Owner }
 import ./names { NewName }
 
+// A large rename takes seconds, so src/turns.stet knows it by this path.
 pub fn add_routes(edit router: http.Router<Text>) {
   router.change("POST /teams/:team/releases/rename", rename_release)
 }

@@ -135,6 +135,7 @@ test "only the team's owner renames, and only with three good names" {
       expect reply.status() == 400 and reply.text_at("field") == field
     }
 
+    expect rename(archive, "HEAD", "v".repeat(70_000)).status() == 413
     expect archive.all_windows() == before
   })
 }

@@ -1,5 +1,6 @@
 // Has each person's reads take turns, so that their slow searches can't hold all of the database's
-// connections. Writes are left alone, since each is short, and none should wait for a slow upload.
+// connections. Writes only wait for their team's renames, since every other write is short, and
+// none should wait for a slow upload.
 import error
 import server/http
 import server/owned
@@ -21,13 +22,13 @@ pub fn run_verdict<R>(team: owned.Tenant, work: fn() -> R fails error.Error) -> 
     else fail error.new(429, "Too many of your team's verdicts are still running.", code: "busy")
 }
 
-pub data InTurns {}
+pub data InTurns { max_body: Size }
 
 pub InTurns is http.Order<Text> {
   fn answer(self, edit arrived: http.Arrived<Text>, steps: http.OrderSteps<Text>) -> http.Response {
     arrived.require_path()
     route = arrived.require_route()
-    if route.writes { return arrived.run(steps, route) }
+    if route.writes { return @run_write(edit arrived, steps, route) }
 
     // `run` refuses a stranger.
     person = arrived.caller() else return arrived.run(steps, route)
@@ -37,4 +38,31 @@ pub InTurns is http.Order<Text> {
         5s,
       )
   }
+}
+
+// A large rename keeps its team locked for seconds. The team's other writes wait for it here, since
+// in the database each would hold a connection.
+fn InTurns.run_write(
+  self,
+  edit arrived: http.Arrived<Text>,
+  steps: http.OrderSteps<Text>,
+  route: http.Match,
+) -> http.Response {
+  (_, in_path) = arrived.values(route).first_where(((name, _)) => name == "team")
+    else return arrived.run(steps, route)
+  team = Text(in_path)
+  if arrived.caller() is none { return arrived.run(steps, route) }
+  if arrived.pattern(route) == "/teams/:team/releases/rename" {
+    arrived.read_body(steps, @max_body)
+    return between_renames(team, () => arrived.run(steps, route))
+  }
+
+  between_renames(team, () => {})
+  arrived.run(steps, route)
+}
+
+// Waits for as long as the request may take.
+fn between_renames<R>(team: Str, work: fn() -> R fails error.Error) -> R {
+  slots.run_when_free("renames of {team}", () => 1, forever, work)
+    else fail error.new(429, "Your team is still renaming a release.", code: "busy")
 }

@@ -3,6 +3,7 @@
 # has to be answered while those are all still waiting.
 import contextlib
 import select
+import socket
 import subprocess
 import time
 import urllib.parse
@@ -45,11 +46,15 @@ def slow_searches(ours, theirs):
 
 
 @contextlib.contextmanager
-def locked(table):
+def holding(lock):
     with subprocess.Popen(psql_command(), stdin=subprocess.PIPE, stdout=subprocess.PIPE, text=True) as psql:
-        print(f"begin; lock table {table}; select 'locked';", file=psql.stdin, flush=True)
+        print(f"begin; {lock}; select 'locked';", file=psql.stdin, flush=True)
         assert psql.stdout.readline() == "locked\n"
         yield
+
+
+def locked(table):
+    return holding(f"lock table {table}")
 
 
 def stuck_reads(ours, theirs):
@@ -125,6 +130,41 @@ def stuck_verdicts_of_many_teams():
     assert [each.getresponse().status for each in stuck] == [200] * 20
 
 
+def stuck_rename(ours, theirs):
+    """A team's writes wait for its rename without taking the connections that other teams need."""
+    [id] = theirs.store("HEAD", [window(0)], "renamed")[1]["ids"]
+    body = {"service": "renamed", "from": "HEAD", "to": "v2"}
+
+    def rename():
+        return send(theirs.owner, "POST", f"{theirs.path}/releases/rename", body)
+
+    def store(minute):
+        batch = {"service": "renamed", "release": "v2", "windows": [window(minute)]}
+        return send(theirs.key, "POST", f"{theirs.path}/windows", batch)
+
+    with holding(f"update metric_window set release = release where id = '{id}'"):
+        stuck = [rename()]
+        let_them_start()
+        stuck += [store(minute) for minute in range(MANY)] + [rename() for _ in range(MANY)]
+        let_them_start()
+        assert sql(RUNNING + "and wait_event_type = 'Lock'") == "1"
+        assert ours.store("v3", [window(0)])[0] == 201
+        assert theirs.get(f"/windows/{id}")[1]["release"] == "HEAD"
+        assert are_all_waiting(stuck)
+    statuses = [each.getresponse().status for each in stuck]
+    assert statuses == [200, 409] + [201] * (MANY - 1) + [404] * MANY, statuses
+
+
+def slow_upload_of_a_rename(team):
+    """A rename only holds up the team's writes once all of it has arrived."""
+    with socket.create_connection(("127.0.0.1", PORT)) as slow:
+        head = f"POST {team.path}/releases/rename HTTP/1.1\r\nHost: 127.0.0.1\r\nAuthorization: Bearer {team.owner}"
+        slow.sendall(f"{head}\r\nContent-Type: application/json\r\nContent-Length: 99\r\n\r\n{{".encode())
+        time.sleep(0.5)
+        assert team.store("v4", [window(0)])[0] == 201
+        assert select.select([slow], [], [], 0)[0] == []
+
+
 server = start(PORT)
 try:
     teams = Team("quiet"), Team("noisy")
@@ -132,6 +172,8 @@ try:
     read_that_gets_no_turn(teams[1])
     stuck_verdicts(teams[1])
     stuck_verdicts_of_many_teams()
+    stuck_rename(Team("bystander"), Team("renaming"))
+    slow_upload_of_a_rename(Team("uploading"))
     slow_searches(*teams)
 finally:
     server.kill()
