@@ -1,10 +1,12 @@
-// Runs random stores and deletes by two teams on the server, and on a plain list that follows the
-// spec's words. The list's rules call nothing of the server's, and share none of its types.
+// Runs random stores, deletes and renames by two teams on the server, and on a plain list that
+// follows the spec's words. The list's rules call nothing of the server's, and share none of its
+// types.
 import json { Json }
 import random { Rng }
 import time
 import server/scenarios { Reply }
 import ./main { with_settings }
+import ./renaming { rename }
 import ./searching { get }
 import ./storing { Archive, start_archive }
 
@@ -207,6 +209,28 @@ pub fn expect_pages<T: Json + Equal + Owned>(
 
 const quota = 25
 
+fn try_rename(archive: Archive, edit kept: List<Kept>, edit rng: Rng) {
+  service = mostly_first(edit rng, services)
+  (from, to) = (pick(edit rng, releases), pick(edit rng, releases))
+  reply = rename(archive, from, to, service)
+  count = kept.count(each => each.service == service and each.release == from)
+  renamed = kept.map(each => {
+    is_moved = each.service == service and each.release == from
+    Kept { ..each, release: if is_moved { to } else { each.release } }
+  })
+
+  if from == to {
+    expect reply.status() == 400
+  } else if count == 0 {
+    expect reply.status() == 404
+  } else if first_clash(renamed, []) is not none {
+    expect reply.status() == 409 and reply.text_at("error") == "overlap"
+  } else {
+    expect reply.int_at("renamed") == count
+    kept = renamed
+  }
+}
+
 fn take_step(archive: Archive, edit kept: List<Kept>, edit rng: Rng) {
   if not kept.is_empty() and rng.below(6) == 0 {
     gone = kept.remove(rng.below(kept.size))
@@ -250,6 +274,7 @@ test "each team's archive agrees with a plain list of only its own windows" (see
     for step in 1..=60 {
       team = rng.below(2)
       take_step(archives[team], edit lists[team], edit rng)
+      if step % 4 == 0 { try_rename(archives[team], edit lists[team], edit rng) }
       if step % 20 != 0 { continue }
       for each_team in 0..2 {
         reports = check_lists(archives[each_team], lists[each_team], limit: rng.between(2, 8))

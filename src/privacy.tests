@@ -6,6 +6,7 @@ import server/scenarios { Reply }
 import server/two_worlds
 import ./main { with_server, with_settings }
 import ./model { Kept, fill, pick, random_batch, send, with_ids }
+import ./renaming { rename }
 import ./search_model { RandomSearch }
 import ./searching { get }
 import ./setting { p99_threshold, set_list }
@@ -105,6 +106,8 @@ fn random_replies(ours: Archive, kept: [Kept], hidden: [Kept], seed: u32) -> Lis
     replies.push(whole(ask(ours, "service={target.service}&release={release}")))
     replies.push(whole(ours.team.owner.get("{ours.team.path}/thresholds?service={target.service}")))
     replies.push(whole(ours.remove(target.id)))
+    replies.push(whole(rename(ours, target.release, "spare", target.service)))
+    replies.push(whole(rename(ours, "spare", target.release, target.service)))
     for batch in [List.filled(1, target), random_batch(edit rng, rng.below(4) + 1, minutes)] {
       reply = send(ours, batch, edit rng)
       var text = whole(reply)

@@ -1,3 +1,4 @@
+import tasks
 import server/scenarios { Reply, TestClient, anonymous }
 import ./main { with_server, with_settings }
 import ./searching { get }
@@ -15,6 +16,8 @@ pub fn rename(archive: Archive, from: Str, to: Str, service: Str = "checkout") -
 fn Archive.send_rename(self, caller: TestClient, body: Str) -> Reply {
   caller.post("{@team.path}/releases/rename", body)
 }
+
+const head_to_v2 = `{"service":"checkout","from":"HEAD","to":"v2"}`
 
 // These start `minute` minutes after 09:00.
 fn baseline(minute: Int, p99: Int = 200) -> Sample {
@@ -103,14 +106,13 @@ test "only the team's owner renames, and only with three good names" {
     archive = with_v1("ann")
     _ = archive.store("HEAD", [canary(10)])
     before = archive.all_windows()
-    body = `{"service":"checkout","from":"HEAD","to":"v2"}`
     for (caller, status) in [
       (archive.team.add_person("bo", :engineer), 403),
       (copy archive.pipeline, 401),
       (anonymous(), 401),
       (start_archive("cy").team.owner, 404),
     ] {
-      expect archive.send_rename(caller, body).status() == status
+      expect archive.send_rename(caller, head_to_v2).status() == status
     }
 
     var refused: List<(Text, Reply)> = [
@@ -176,5 +178,86 @@ test "a rename needs no room in the quota, and frees none" {
     expect archive.store("v2", [canary(20)]).status() == 201
     expect rename(archive, "v2", "v3").status() == 200
     expect archive.store("v3", [canary(30)]).text_at("error") == "too_many_windows"
+  })
+}
+
+test "whatever fails, a release is renamed whole, and a retry doesn't rename it again" {
+  set_time_limit(5m)
+  with_server(() => {
+    archive = with_v1("ann")
+    _ = archive.store("HEAD", [canary(10), baseline(20)])
+    before = archive.all_windows()
+    after = before.replace(`"HEAD"`, `"v2"`)
+    owner = archive.team.owner.with_header("idempotency-key", "mend-1")
+    first = simulate(() => archive.send_rename(owner, head_to_v2))
+    now = archive.all_windows()
+    expect now == after or (now == before and first.end is not :status(200))
+
+    expect archive.send_rename(owner, head_to_v2).int_at("renamed") == 2
+    expect archive.all_windows() == after
+    expect archive.store("HEAD", [canary(60)]).status() == 201
+    expect archive.send_rename(owner, head_to_v2).int_at("renamed") == 2
+    expect archive.count("HEAD") == 1
+  })
+}
+
+test "a batch that's retried under its key after a rename isn't stored twice" {
+  with_server(() => {
+    var archive = with_v1("ann")
+    archive.pipeline = archive.pipeline.with_header("idempotency-key", "run-17")
+    first = archive.store("HEAD", [canary(10)])
+    expect rename(archive, "HEAD", "v2").status() == 200
+    expect archive.store("HEAD", [canary(10)]).body == first.body
+    expect archive.count("HEAD") == 0 and archive.count("v2") == 1
+  })
+}
+
+test "no reply shows a rename half done, and a batch is wholly before it or after it" {
+  set_time_limit(5m)
+  with_server(() => {
+    archive = with_v1("ann")
+    _ = archive.store("HEAD", [canary(10), canary(20), baseline(30)])
+    ((reply, stored), (verdict, page)) = simulate(
+      only: [],
+      () => tasks.all(
+        () => tasks.all(
+          () => rename(archive, "HEAD", "v2"),
+          () => archive.store("HEAD", [canary(40), canary(50)]),
+        ),
+        () => tasks.all(() => ask(archive), () => get(archive, "/windows", `release = "v2"`)),
+      ),
+    )
+
+    renamed = reply.int_at("renamed")
+    expect stored.status() == 201 and renamed is 3 | 5
+    expect archive.count("v2") == renamed and archive.count("HEAD") == 5 - renamed
+    expect [0, renamed].has(page.int_at("items.size"))
+    expect [0, renamed - 1].has(verdict.int_at("thresholds.0.within"))
+  })
+}
+
+test "of two renames and a batch that would overlap, sent at once, one is accepted" {
+  set_time_limit(5m)
+  with_server(() => {
+    archive = with_v1("ann")
+    for at in 0..2 {
+      _ = archive.store("try{at}", [canary(10 + at), canary(100 * (at + 1))])
+    }
+
+    (renames, stored) = simulate(
+      only: [],
+      () => tasks.all(
+        () => tasks.map_index(2, at => rename(archive, "try{at}", "v2").status()),
+        () => archive.store("v2", [canary(12), canary(300)]).status(),
+      ),
+    )
+
+    expect [([200, 409], 409), ([409, 200], 409), ([409, 409], 201)].any(
+      allowed => renames == allowed.0 and stored == allowed.1
+    )
+    expect archive.count("v2") == 2
+    for at, status in renames {
+      expect archive.count("try{at}") == if status == 200 { 0 } else { 2 }
+    }
   })
 }
