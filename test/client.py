@@ -76,6 +76,10 @@ class Team:
         batch = {"service": service, "release": release, "windows": windows}
         return call(self.key, "POST", f"{self.path}/windows", batch, port)
 
+    def rename(self, old, new, service="checkout", port=PORT):
+        body = {"service": service, "from": old, "to": new}
+        return call(self.owner, "POST", f"{self.path}/releases/rename", body, port)
+
     def set_thresholds(self, thresholds, service="checkout"):
         body = {"service": service, "thresholds": thresholds}
         assert send(self.owner, "PUT", f"{self.path}/thresholds", body).getresponse().status == 204

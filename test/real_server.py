@@ -33,6 +33,7 @@ def widest_windows():
     team.set_thresholds([threshold(metric=wide["metric"], figure=name) for name in figures], service)
     verdict = team.get("/verdict", service=service, release=releases[1])[1]
     assert [each["missing"] for each in verdict["thresholds"]] == [100] * 100, verdict
+    assert team.rename(releases[1], long_name(4), service) == (200, {"renamed": 100})
 
 
 def longest_thresholds():
@@ -56,6 +57,24 @@ def verdict_on_many_canaries():
     [judged] = verdict["thresholds"]
     assert verdict["verdict"] == "fail" and judged["worst"] == ids[-1], verdict
     assert [judged[name] for name in ["within", "breached", "unpaired", "missing"]] == [19_999, 1, 0, 0]
+
+
+def rename_of_many_canaries():
+    """One copy renames them, while the other is asked how many it has renamed."""
+    team, fields = Team("misnamed"), {"length_seconds": 600, "figures": {"p99": 200}}
+    team.set_thresholds([threshold(figure="p99")])
+    assert team.store("v1", [window(0, **fields)])[0] == 201
+    for first in range(1, 5001, 1000):
+        assert team.store("HEAD", [window(10 * (first + i), "canary", **fields) for i in range(1000)])[0] == 201
+
+    started = time.monotonic()
+    with concurrent.futures.ThreadPoolExecutor(1) as pool:
+        rename = pool.submit(team.rename, "HEAD", "v2", port=PORTS[1])
+        while not rename.done():
+            assert team.get("/windows/count", filter='release = "v2"')[1]["count"] in (0, 5000)
+    assert rename.result() == (200, {"renamed": 5000}) and time.monotonic() - started < 10
+    verdict = team.get("/verdict", service="checkout", release="v2")[1]
+    assert verdict["verdict"] == "pass" and verdict["thresholds"][0]["within"] == 5000, verdict
 
 
 def extreme_times():
@@ -96,6 +115,7 @@ try:
     widest_windows()
     longest_thresholds()
     verdict_on_many_canaries()
+    rename_of_many_canaries()
     extreme_times()
     hostile_filters()
     raced = racing_copies()
