@@ -17,6 +17,13 @@ data Renamed is Json { renamed: Int }
 
 // The team is locked, so a batch is stored wholly before this or wholly after it.
 fn rename_release(owner: Owner, edit tx: Tx, asked: Rename) -> Renamed {
+  // An owner is only told that windows were renamed if the database changed that many, in one go.
+  claim Tx.execute_and_count.calls.size <= 1
+  claim if succeeds {
+    asked.to != asked.from
+      and any Tx.execute_and_count(_, _) returned count { count > 0 and result.renamed == count }
+  }
+
   if asked.to == asked.from {
     fail error.with_field(error.bad_request("must differ from `from`"), "to")
   }
