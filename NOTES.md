@@ -36,6 +36,8 @@
 - A service that has no thresholds has an empty list of them, and its releases are `inconclusive`. So is a release that has no canaries. Neither gets 404.
 - A service or a release exists by having windows, though a service may have thresholds before that. Its name belongs to the team, so two teams may each have a "checkout".
 - An owner's rename gives every window of one service's release `from`, of either kind, to the release `to`, which may already have some. It takes no password, and uses none of the quota. The old name isn't remembered, so a later batch that's sent under it is stored under it.
+- A rename that takes over 30 s gets 503, so a release of some hundreds of thousands of windows can be too large to rename.
+- Each page of a search is of one moment, so pages that are read on either side of a rename may miss or repeat its windows, if the search filters or sorts by `release`.
 - A rename's three names follow the rules for names in a window. A missing or bad one gets 400, and so does a `to` that equals `from`. Otherwise, if the service has no windows of `from`, it gets 404.
 - Names in a window have 1 to 200 bytes, with no control characters and no space at either end, in ASCII or beyond it. They're matched exactly and sorted by bytes, so v10 comes before v9.
 - A request that rule 8 covers is refused for its first unknown parameter, whatever else is wrong with it. A caller who would get 401, or 404 for being outside the team, still gets that.

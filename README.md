@@ -82,6 +82,19 @@ A threshold's `status` is `fail` if `breached` exceeds `tolerated`. It's `pass` 
 
 The reply has `service`, `release`, `verdict` and `thresholds`. Each of those has its settings, its `status`, the four counts, and `worst`. That's the id of the breached canary with the largest change, the earliest if several tie, or null. `GET /windows/:id/comparison` shows what happened to it.
 
+## Correcting a release's name
+If a pipeline stored a rollout under the wrong name, an owner can move all of its windows to the right one, which may already have some:
+
+```sh
+curl -s $team/releases/rename --oauth2-bearer $token --json '{"service": "checkout", "from": "HEAD", "to": "v2"}'
+```
+
+The reply's `renamed` says how many windows moved, or it's 404 if the service has none of `from`. Each keeps its id and all else but its release. The old name isn't remembered, so mend the pipeline too.
+
+If a window of `from` overlaps one of `to` that has the same metric, the rename gets 409 `overlap`, and nothing moves. Delete one of the two, and ask again.
+
+**A release can be too large to rename.** There's no limit on the number of windows, but a rename has 30 seconds, like any other write. One that runs out of time gets 503, and moves nothing unless it was already committing, so count the windows of `from` to be sure. On a 4-core machine, 5,000 windows took under half a second, 200,000 took 20 seconds, and 400,000 were too many. The team's other writes wait until it ends, including the revoking of keys, so choose a quiet time for a large one.
+
 ## Routes
 | Route | Who | What it does |
 |-|-|-|
@@ -105,6 +118,7 @@ These are under `/teams/:team`. An owner can do all that an engineer can.
 | `GET /people` | engineer | Lists the team's people |
 | `PUT /thresholds` | owner | Takes a `service` and up to 100 `thresholds`, and replaces its whole list. An empty list clears it |
 | `DELETE /windows/:id` | owner | Deletes a window |
+| `POST /releases/rename` | owner | Takes `service`, `from` and `to`, gives all of that service's windows of the release `from` to `to`, and returns how many it `renamed` |
 | `POST /invitations` | owner | Takes a `role` of `engineer` or `owner` and the caller's `password`, and returns a `code` |
 | `PUT /people/:id` | owner | Takes a `role` and the caller's `password`, and gives a person that role |
 | `DELETE /people/:id` | owner | Removes a person, and revokes the keys that they made for the team |
@@ -130,17 +144,18 @@ A proof sees what the server asks the database, but not which rows a statement r
 - A canary's comparison makes it `unpaired`, `missing`, `breached` or `within` by the rules above. It's only `within` or `breached` if it has a baseline and both have the figure, and never `breached` if the figure got no worse.
 - Counting a canary adds one to just that count, and only for a threshold on its metric. It replaces the worst so far exactly when it's a larger breach, or an equal one that's earlier. That every canary is counted once, with its own baseline, is only tested, and so is that the reply's `worst` is the one that was kept.
 - Each threshold that was counted is sent with its counts and the status that they call for, and the verdict follows from those statuses. A threshold that passes has at least one good canary, and would still pass if all that couldn't be judged had breached. That the thresholds counted are the ones that were set is only tested, and so is writing the JSON.
+- An owner is only told that a release was renamed if the two names differ and the database reported that it changed at least one window, and `renamed` is that count. Which windows it changed, and that a refused rename changes none, are only tested.
 - A request only gets a team's windows or thresholds after its caller has been looked up in the team in the path, and was found to have a role that's allowed. That covers every route that uses the `windows` and `threshold_lists` methods in src/access.stet. For a verdict, the proof only says that such a lookup succeeded earlier in the request, and not that the rows are of the team that it found. The lookup itself is only tested, and so is that those rows are only that team's.
 
-**Checked when it's built or tested:** only src/access.stet can name a table. Only the routes that store and delete windows use its methods for writing them, and no statement updates a stored window. Only the verdict's route uses its methods for a caller who may be either a key or a person. A route can't invite someone, set a role or make a key without a `Confirmed`, which only `Owner.confirm` can make. That function is proved to succeed only if the library accepted a password for its owner. The library's check, its limit on guesses, and that the password is the one in this request are only tested.
+**Checked when it's built or tested:** only src/access.stet can name a table. Only the routes that store, delete and rename windows use its methods for writing them, and no statement updates anything of a stored window but its release. Only the verdict's route uses its methods for a caller who may be either a key or a person. A route can't invite someone, set a role or make a key without a `Confirmed`, which only `Owner.confirm` can make. That function is proved to succeed only if the library accepted a password for its owner. The library's check, its limit on guesses, and that the password is the one in this request are only tested.
 
 **Checked by the database on every write:** windows of one release and metric never overlap. Every new key has a maker, who can't be removed from its team while the key is still in it.
 
 **Only tested:**
-- **Against a plain list of windows,** with times that differ by a microsecond and results of several pages: the database's search for the nearest baseline, overlaps, quotas, reading windows back, and random filters, sorts, counts and pages. Filters and sorts on `mix` and `figures` only have a few examples.
+- **Against a plain list of windows,** with times that differ by a microsecond and results of several pages: the database's search for the nearest baseline, overlaps, quotas, renames, reading windows back, and random filters, sorts, counts and pages. Filters and sorts on `mix` and `figures` only have a few examples.
 - **Against the comparisons that an engineer can read:** a verdict's counts, statuses and `worst`, for random windows, thresholds and `since`.
 - **Against a plain list of people and keys:** who gets into a team after random invitations, changes of role, removals and revocations.
 - **With random names and escapes:** that a search refuses each parameter that it doesn't know.
 - **That no reply depends on another team's windows or thresholds.** One scene is played with and without their windows, and then every route is tried and its replies compared byte for byte, including refusals and stores. Random requests are compared in the same way, apart from new ids and the date header. Only those cover thresholds and verdicts, since the scene has none. How long a reply takes does depend on other teams, and can hint at their names (see NOTES.md).
-- **On the built server,** by scripts that need `psql`: that a search, a page of comparisons or a verdict reads only a few times as many rows as its team has, even beside a much larger team; that one person's slow reads don't hold up other teams; that a verdict on 20,000 canaries takes under ten seconds; that slow verdicts hold up no write, and aren't sent to a key that was revoked or a person who was removed meanwhile; and that busy keys can't hold up their revocation or their maker's removal, and store nothing after it.
-- **By examples and simulations:** that every route keeps roles apart; that a batch is stored whole and once, through crashes and races; that a person and their keys go together, through those too; that a list of thresholds is checked, and replaced whole; that a verdict is of one moment, while others set thresholds, store and delete; the upgrade of old keys; and names, accounts, invitations and keys.
+- **On the built server,** by scripts that need `psql`: that a search, a page of comparisons or a verdict reads only a few times as many rows as its team has, even beside a much larger team; that one person's slow reads don't hold up other teams; that a verdict on 20,000 canaries takes under ten seconds; that a rename of 5,000 does too, and another copy never shows it half done; that writes which wait for a rename on the same copy don't hold up other teams; that slow verdicts hold up no write, and aren't sent to a key that was revoked or a person who was removed meanwhile; and that busy keys can't hold up their revocation or their maker's removal, and store nothing after it.
+- **By examples and simulations:** that every route keeps roles apart; that a batch is stored whole and once, through crashes and races; that a release is renamed whole, and that a person and their keys go together, through those too; that a list of thresholds is checked, and replaced whole; that a verdict is of one moment, while others set thresholds, store and delete; the upgrade of old keys; and names, accounts, invitations and keys.
