@@ -133,19 +133,19 @@ A search takes a `filter`, such as `metric in ("errors", "latency_ms") and start
 A list has up to 100 `items`, or fewer if you pass a `limit`. Pass its `next` as `after` to get the following page. An error has an `error` code and a `message`. To retry a batch safely, send the same `Idempotency-Key` header within a day.
 
 ## What's proved, and what's tested
-A proof sees what the server asks the database, but not which rows a statement returns or changes. So each one stops there.
+The proofs cover the server's own code, and not its SQL. So for every rule below, it's only tested that the database finds or changes the right rows. Reading requests and writing the JSON of replies are only tested too.
 
 **Proved:**
-- A canary is only compared with a baseline window of another release of its service and metric, that has its traffic mix and length and ends no later than it starts.
-- Of the windows that the database hands over, the nearest such one is chosen, and the canary is unpaired exactly when there's none. Both comparison routes ask for the baseline of every canary that they found, and reply with those comparisons in order. That the database hands over the nearest is only tested.
-- Every figure of either window is reported once, in order of name. Its change is the canary's value minus the baseline's, and its percentage is that as a share of the baseline's size, both in floating point. There's neither if one window lacks the figure, and otherwise the percentage is only missing if the baseline is zero or the result overflows. A change is positive exactly for a rise and negative exactly for a fall, and a percentage never has the opposite sign.
-- Reading a mix keeps each class's share, and drops only classes with no traffic. Equal mixes are written with the same shares in the same order, which the database relies on to match them.
-- The database is handed each window of a batch once, with the service, release, metric, kind, start, length, mix and figures that were read from the request, and an end that agrees with them. The pipeline only gets their ids, in order, if that insert succeeded and the quota check passed for that many windows. The quota check itself, and reading and writing the JSON, are only tested.
-- A canary's comparison makes it `unpaired`, `missing`, `breached` or `within` by the rules above. It's only `within` or `breached` if it has a baseline and both have the figure, and never `breached` if the figure got no worse.
-- Counting a canary adds one to just that count, and only for a threshold on its metric. It replaces the worst so far exactly when it's a larger breach, or an equal one that's earlier. That every canary is counted once, with its own baseline, is only tested, and so is that the reply's `worst` is the one that was kept.
-- Each threshold that was counted is sent with its counts and the status that they call for, and the verdict follows from those statuses. A threshold that passes has at least one good canary, and would still pass if all that couldn't be judged had breached. That the thresholds counted are the ones that were set is only tested, and so is writing the JSON.
-- An owner is only told that a release was renamed if the two names differ and the database reported that it changed at least one window, and `renamed` is that count. Which windows it changed, and that a refused rename changes none, are only tested.
-- A request only gets a team's windows or thresholds after its caller has been looked up in the team in the path, and was found to have a role that's allowed. That covers every route that uses the `windows` and `threshold_lists` methods in src/access.stet. For a verdict, the proof only says that such a lookup succeeded earlier in the request, and not that the rows are of the team that it found. The lookup itself is only tested, and so is that those rows are only that team's.
+- **Pairs.** A canary is only compared with a baseline window of another release, with the same service, metric, traffic mix and length, that ends no later than the canary starts.
+- **The nearest baseline.** Of the windows that the database finds, the nearest such one is chosen, and the canary is unpaired exactly when there's none. Both comparison routes do this for every canary that they found, and keep their order. That the database finds the nearest is only tested.
+- **Differences.** Each figure of either window is reported once, in order of name. Its `change` is the canary's value minus the baseline's, and its `percent` is that as a share of the baseline's size. Both are null if one window lacks the figure. Otherwise, `percent` is only null if the baseline is zero or the result overflows. A rise is never shown as a fall or as a `change` of zero, and likewise for a fall.
+- **Mixes.** A mix keeps each class's share, and drops only classes with no traffic. Equal mixes are written with their shares in the same order, so that the database can match them.
+- **Storing.** Each window of a batch goes to the database once, as it was sent, with an end that fits its start and length. The pipeline only gets the ids, in order, if the database accepted the batch and the quota check passed for that many windows. The quota check itself is only tested.
+- **Judging a canary.** It's `unpaired`, `missing`, `breached` or `within` by the rules under "Gating a pipeline on the verdict". It's only `within` or `breached` if it has a baseline and both have the figure. It's never `breached` if the figure got no worse. The arithmetic is in floating point, so a move of exactly the allowance can go either way: 1 to 1.1 breaches 10%, and 200 to 220 doesn't.
+- **Counting a canary.** It adds one to the right count of a threshold on its metric, and changes no other. The largest breach so far is kept, or the earliest if several tie.
+- **The verdict.** Each threshold's status follows from its counts, and the verdict follows from the statuses. A threshold only passes if it counted a canary as `within`, and would still pass if all those counted as `unpaired` or `missing` had breached. The route that puts these steps together is only tested: that it uses the thresholds that were set, counts every canary once with its own baseline, and replies with that verdict and the right `worst`.
+- **Renaming.** A rename only succeeds if the two names differ and the database reports at least one changed row, and `renamed` is the database's count. The rest is only tested: that the right windows get the new name, and that all of them move or none.
+- **Access.** A route only gets a team's windows or thresholds from src/access.stet after the caller was looked up in that team, and found to have an allowed role. The lookup itself, and that the rows are only that team's, are only tested. For a verdict, it's only proved that a lookup succeeded, and not that it was for the same team as the rows.
 
 **Checked when it's built or tested:** only src/access.stet can name a table. Only the routes that store, delete and rename windows use its methods for writing them, and no statement updates anything of a stored window but its release. Only the verdict's route uses its methods for a caller who may be either a key or a person. A route can't invite someone, set a role or make a key without a `Confirmed`, which only `Owner.confirm` can make. That function is proved to succeed only if the library accepted a password for its owner. The library's check, its limit on guesses, and that the password is the one in this request are only tested.
 
@@ -157,5 +157,5 @@ A proof sees what the server asks the database, but not which rows a statement r
 - **Against a plain list of people and keys:** who gets into a team after random invitations, changes of role, removals and revocations.
 - **With random names and escapes:** that a search refuses each parameter that it doesn't know.
 - **That no reply depends on another team's windows or thresholds.** One scene is played with and without their windows, and then every route is tried and its replies compared byte for byte, including refusals and stores. Random requests are compared in the same way, apart from new ids and the date header. Only those cover thresholds and verdicts, since the scene has none. How long a reply takes does depend on other teams, and can hint at their names (see NOTES.md).
-- **On the built server,** by scripts that need `psql`: that a search, a page of comparisons or a verdict reads only a few times as many rows as its team has, even beside a much larger team; that one person's slow reads don't hold up other teams; that a verdict on 20,000 canaries takes under ten seconds; that a rename of 5,000 does too, and another copy never shows it half done; that writes which wait for a rename on the same copy don't hold up other teams; that slow verdicts hold up no write, and aren't sent to a key that was revoked or a person who was removed meanwhile; and that busy keys can't hold up their revocation or their maker's removal, and store nothing after it.
+- **On the built server,** by scripts that need `psql`: that a search, a page of comparisons or a verdict reads only a few times as many rows as its team has, even beside a much larger team; that one person's slow reads don't hold up other teams; that a verdict on 20,000 canaries takes under ten seconds; that a rename of 5,000 does too, and another copy never shows it half done; that a team's batches don't hold up other teams if they're sent to the same copy after its rename has begun (REVIEWS.md has writes that do); that slow verdicts hold up no write, and aren't sent to a key that was revoked or a person who was removed meanwhile; and that busy keys can't hold up their revocation or their maker's removal, and store nothing after it.
 - **By examples and simulations:** that every route keeps roles apart; that a batch is stored whole and once, through crashes and races; that a release is renamed whole, and that a person and their keys go together, through those too; that a list of thresholds is checked, and replaced whole; that a verdict is of one moment, while others set thresholds, store and delete; the upgrade of old keys; and names, accounts, invitations and keys.
