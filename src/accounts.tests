@@ -12,6 +12,10 @@ pub fn sign_up(name: Str) -> TestClient {
 
 pub fn account_id(name: Str) -> Text { try_login(name, password_of(name)).text_at("id") }
 
+pub fn request_new_password(person: TestClient, current: Str, new: Str) -> Reply {
+  person.post("/password", "password={current}&new_password={new}", :form)
+}
+
 fn try_login(name: Str, password: Str) -> Reply {
   anonymous().post("/login", "name={name}&password={password}", :form)
 }

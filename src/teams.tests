@@ -10,9 +10,10 @@ with scenarios
 pub data TestTeam { path: Text, owner: TestClient }
 
 // Signs up someone who has this name, and has them start a team.
-pub fn start_team(name: Str) -> TestTeam {
-  owner = sign_up(name)
-  id = owner.post("/teams", "\{\"name\":\"{name}'s team\"}").text_at("id")
+pub fn start_team(name: Str) -> TestTeam { team_started_by(sign_up(name)) }
+
+pub fn team_started_by(owner: TestClient) -> TestTeam {
+  id = owner.post("/teams", "\{\"name\":\"{owner.name}'s team\"}").text_at("id")
   TestTeam { path: "/teams/{id}", owner }
 }
 
