@@ -1,11 +1,12 @@
 // What's left of a team's invitations once one of its people has changed their password.
 import json
+import tasks
 import server/scenarios { as_user }
 import ./accounts { password_of, request_new_password, sign_up }
 import ./invitations { new_code, use_code }
 import ./main { with_server }
 import ./storing { Sample, start_archive }
-import ./teams { TestTeam, start_team, team_started_by }
+import ./teams { TestTeam, grant_by, start_team, team_started_by }
 
 with scenarios
 
@@ -43,5 +44,25 @@ test "an engineer's new password cancels nothing, and nor does one that's refuse
     cy = sign_up("cy")
     expect use_code(cy, kept).status() == 200
     expect use_code(cy, canceled).status() == 404
+  })
+}
+
+test "a code that's made as the password changes is either refused or canceled" {
+  with_server(() => {
+    (team, thief) = (start_team("ann"), sign_up("thief"))
+    (made, changed) = simulate(
+      only: [],
+      () => tasks.all(
+        () => team.owner.post("{team.path}/invitations", grant_by("ann", :owner)),
+        () => request_new_password(team.owner, password_of("ann"), new_password),
+      ),
+    )
+
+    expect changed.status() == 200
+    if made.status() == 201 {
+      expect use_code(thief, made.text_at("code")).status() == 404
+    } else {
+      expect made.status() == 401
+    }
   })
 }
