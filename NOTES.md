@@ -17,6 +17,7 @@
 11. My thresholds and verdicts never depend on another team's, or on its windows.
 12. A rename moves all of a release's windows, or, if it's refused, none. No reply shows it half done.
 13. A rename changes nothing about a window but its release, and neither loses nor repeats one.
+14. Once I'm told that my password has changed, no unused code that was made with the old one lets anyone in, even if it was being made at that moment.
 
 ## Other rules
 - A window includes its start and not its end, so two may touch. An overlap gets 409 `overlap`, whatever the windows' kinds or mixes, and so does the same window sent again without an idempotency key.
@@ -53,6 +54,7 @@
 - A key is shown once, and works until it's revoked.
 - Removing a person revokes every key that they made for that team, in the same step, whatever their role is by then, and even if they remove themselves. Those keys stay revoked if they rejoin, and the windows that the keys stored remain. A change of role revokes nothing, and nor does a removal that's refused.
 - An invitation works once, for whoever has its code, within a week. Removing anyone or setting their role cancels the team's open invitations. Those that an older version made without a password work out their week.
+- A change of password cancels the open invitations of every team that the person owns, whoever made them. It cancels none of a team where they're an engineer, or if it's refused, and it revokes no key.
 - Only an owner can remove someone, so an engineer can't leave alone.
 - A team always has an owner, so the last one can't leave or step down (409 `last_owner`).
 - A batch that would take a team over its quota gets 409 `too_many_windows`.

@@ -126,6 +126,8 @@ These are under `/teams/:team`. An owner can do all that an engineer can.
 
 **Before you remove someone, or leave a team yourself, give its pipelines new keys,** made by an owner who is staying. A removal revokes every key that the person made for the team, so deployments that still use one will break. `GET /keys` shows each key's `creator`.
 
+**If an owner's password has leaked, change it, and then check each of their teams' people and keys.** The change ends their sessions, and cancels every open invitation of the teams that they own, whoever made it. But anyone who has already joined stays, and keys keep working. So read `GET /people` and `GET /keys`, and remove or revoke any that you don't know.
+
 A search takes a `filter`, such as `metric in ("errors", "latency_ms") and starts_at >= 2027-01-07T09:00:00Z`, and a `sort`, such as `service,-starts_at`. Both can use `id`, `service`, `release`, `metric`, `kind`, `starts_at`, `ends_at` and `length_seconds`, and `mix` and `figures` as JSON text. A filter has `=`, `!=`, `<`, `<=`, `>`, `>=`, `in`, `contains`, `starts_with`, `like`, `and`, `or` and `not`. The default order is by `starts_at`.
 
 `GET /windows`, `GET /windows/count` and `GET /comparisons` take only `filter`, `sort`, `limit` and `after`, and the count ignores the last two. Any other parameter, even an empty one, gets 400 with a message that names it. So to find one service, write `filter=service = "checkout"`, and not `service=checkout`. `GET /thresholds` and `GET /verdict` also name any parameter that's missing, malformed or unknown.
@@ -154,8 +156,8 @@ The proofs cover the server's own code, and not its SQL. So for every rule below
 **Only tested:**
 - **Against a plain list of windows,** with times that differ by a microsecond and results of several pages: the database's search for the nearest baseline, overlaps, quotas, renames, reading windows back, and random filters, sorts, counts and pages. Filters and sorts on `mix` and `figures` only have a few examples.
 - **Against the comparisons that an engineer can read:** a verdict's counts, statuses and `worst`, for random windows, thresholds and `since`.
-- **Against a plain list of people and keys:** who gets into a team after random invitations, changes of role, removals and revocations.
+- **Against a plain list of people, codes and keys:** who gets into a team, and which codes are open, after random invitations, changes of role or password, removals and revocations.
 - **With random names and escapes:** that a search refuses each parameter that it doesn't know.
 - **That no reply depends on another team's windows or thresholds.** One scene is played with and without their windows, and then every route is tried and its replies compared byte for byte, including refusals and stores. Random requests are compared in the same way, apart from new ids and the date header. Only those cover thresholds and verdicts, since the scene has none. How long a reply takes does depend on other teams, and can hint at their names (see NOTES.md).
 - **On the built server,** by scripts that need `psql`: that a search, a page of comparisons or a verdict reads only a few times as many rows as its team has, even beside a much larger team; that one person's slow reads don't hold up other teams; that a verdict on 20,000 canaries takes under ten seconds; that a rename of 5,000 does too, and another copy never shows it half done; that a team's batches don't hold up other teams if they're sent to the same copy after its rename has begun (REVIEWS.md has writes that do); that slow verdicts hold up no write, and aren't sent to a key that was revoked or a person who was removed meanwhile; and that busy keys can't hold up their revocation or their maker's removal, and store nothing after it.
-- **By examples and simulations:** that every route keeps roles apart; that a batch is stored whole and once, through crashes and races; that a release is renamed whole, and that a person and their keys go together, through those too; that a list of thresholds is checked, and replaced whole; that a verdict is of one moment, while others set thresholds, store and delete; the upgrade of old keys; and names, accounts, invitations and keys.
+- **By examples and simulations:** that every route keeps roles apart; that a batch is stored whole and once, through crashes and races; that a release is renamed whole, and that a person and their keys go together, through those too; that a list of thresholds is checked, and replaced whole; that a verdict is of one moment, while others set thresholds, store and delete; that a code that's made as its maker's password changes is refused or canceled; the upgrade of old keys; and names, accounts, invitations and keys.

@@ -273,6 +273,21 @@ pub fn Owner.cancel_invitations(self) -> sql.Statement {
   "delete from {Invitations.writable(@team)}"
 }
 
+// It's for a change of password, which has already waited for any invitation that the person was
+// making. So it needn't lock a team, or wait for one that's renaming.
+pub fn cancel_invitations_of_teams_owned_by(edit tx: Tx, person: SignedIn<Text>) {
+  ids = tx.all<Text>("""
+    select tenant from {Seats.rows_naming(person.owner())}
+    where role = {Role.owner}
+      and tenant in (select team from {Invitations.readable_in(Seats.tenants_of(person.owner()))})
+    order by tenant
+    """)
+  for id in ids {
+    team = error.found(owned.owner_by_row_in(edit tx, Teams.whole(), "id", id))
+    tx.execute("delete from {Invitations.writable(team)}")
+  }
+}
+
 // Spends the invitation that has this code, and gives the caller its role in its team.
 pub fn join_team(edit tx: Tx, person: SignedIn<Text>, code: Str) -> row_ids.Id<Teams> {
   hash = sha256.sha256(code)

@@ -3,6 +3,7 @@ import server/account
 import server/http { Anyone, NoLimit, Request, Response, SignedIn }
 import server/members
 import server/verbs { Verbs }
+import ./access
 import ./database { accounts }
 
 pub fn add_routes(edit router: http.Router<Text>) {
@@ -29,8 +30,12 @@ fn log_out(caller: SignedIn<Text>, request: Request) -> Response {
   members.log_out(request, caller, accounts)
 }
 
-// Ends all of the caller's sessions, and replies with a new one.
+// Ends all of the caller's sessions, and replies with a new one. Whoever knew the old password may
+// have made invitations with it, so those go too.
 fn change_password(caller: SignedIn<Text>, request: Request) -> Response {
   (current, new) = (account.password_in(request), account.password_in(request, "new_password"))
-  members.new_password(request, caller, current, new, accounts, (_, member) => member.to_response())
+  members.new_password(request, caller, current, new, accounts, (edit tx, member) => {
+    access.cancel_invitations_of_teams_owned_by(edit tx, caller)
+    member.to_response()
+  })
 }
