@@ -268,3 +268,50 @@ test "a request for a verdict names a parameter that's missing, malformed or unk
     }
   })
 }
+
+// Returns the archive of a new team that has one baseline, one canary and one threshold.
+fn with_one_move(before: F64, after: F64, worse: Str, allowance: Str) -> Archive {
+  archive = start_archive("ann")
+  expect archive.store("v1", [sample("latency", "p99", before, nine)]).status() == 201
+  _ = archive.add_canaries([after])
+  threshold = "\{\"metric\":\"latency\",\"figure\":\"p99\",\"worse\":\"{worse}\",{allowance}}"
+  expect set_list(archive, [threshold]).status() == 204
+  archive
+}
+
+const ten_percent = `"allowed_percent":10`
+
+test "a figure that's at its allowance, or within a billionth of it, passes" {
+  (before, after, worse, allowance) = each(
+    (1.0, 1.1, "higher", ten_percent),
+    (0.3, 0.33, "higher", ten_percent),
+    (200.0, 220.0, "higher", ten_percent),
+    (1.0, 1.10000000001, "higher", ten_percent),
+    (0.1, 0.4, "higher", `"allowed_change":0.3`),
+    (99.9, 99.8, "lower", `"allowed_change":0.1`),
+  )
+  with_server(() => {
+    expect summary(ask(with_one_move(before, after, worse, allowance))) == "pass; pass within 1"
+  })
+}
+
+test "a figure that's any further beyond its allowance fails" {
+  (before, after, worse, allowance) = each(
+    (1.0, 1.1000001, "higher", ten_percent),
+    (1_000_000_000.0, 1_100_000_001.0, "higher", ten_percent),
+    (0.0, 0.000000000001, "higher", ten_percent),
+    (1.0, 1.000000000001, "higher", `"allowed_change":0`),
+    (99.9, 99.79999, "lower", `"allowed_change":0.1`),
+  )
+  with_server(() => {
+    expect summary(ask(with_one_move(before, after, worse, allowance))) == "fail; fail breached 1"
+  })
+}
+
+test "a comparison's percent isn't rounded to match its verdict" {
+  with_server(() => {
+    archive = with_one_move(1.0, 1.1, "higher", ten_percent)
+    compared = archive.team.owner.get("{archive.team.path}/comparisons")
+    expect compared.json_at("items.0.differences.0.percent") == "10.000000000000009"
+  })
+}
