@@ -54,7 +54,8 @@ spec fn is_outcome(found: Outcome, threshold: Threshold, comparison: Comparison)
 }
 
 spec fn is_beyond(amount: F64, allowance: F64, worse: Direction) -> Bool {
-  if worse == :higher { amount > allowance } else { amount < -allowance }
+  excess = if worse == :higher { amount - allowance } else { -amount - allowance }
+  excess > allowance / 1e9
 }
 
 // A canary is only called good if it was measured against a baseline, and is never blamed for a

@@ -55,6 +55,56 @@ test "a breach is a move the worse way by more than every allowance" {
   expect not is_breach(lower, 200.0, 900.0)
 }
 
+// These work in decimal, as a person would, and so are exact.
+type Digits = Int where -999_999 <= it <= 999_999
+type Allowed = Int where 0 <= it <= 999_999
+type Exponent = Int where -20 <= it <= 20
+
+fn decimal(digits: Int, exponent: Int) -> F64 { json.decode<F64>("{digits}e{exponent}") }
+
+fn allowance(digits: Int, exponent: Int) -> threshold.Allowance {
+  json.decode<threshold.Allowance>("{digits}e{exponent}")
+}
+
+fn moved(before: Int, worse: Direction, by: Int) -> Int {
+  if worse == :higher { before + by } else { before - by }
+}
+
+test "a move of just allowed_change is within, and one more in its last digit breaches" (
+  before: Digits,
+  allowed: Allowed,
+  exponent: Exponent,
+  worse: Direction,
+) {
+  threshold = on_p99(worse, allowance(allowed, exponent), none)
+  for extra in 0..2 {
+    after = decimal(moved(before, worse, allowed + extra), exponent)
+    expect is_breach(threshold, decimal(before, exponent), after) == (extra == 1)
+  }
+}
+
+test "a move of just allowed_percent is within, and a hundredth of a percent more breaches" (
+  before: Digits,
+  hundredths: Allowed,
+  exponent: Exponent,
+  worse: Direction,
+) {
+  threshold = on_p99(worse, none, allowance(hundredths, -2))
+  for extra in 0..2 {
+    after =
+      decimal(moved(before * 10_000, worse, before.abs() * (hundredths + extra)), exponent - 4)
+    expect is_breach(threshold, decimal(before, exponent), after) == (extra == 1 and before != 0)
+  }
+}
+
+test "any move the worse way exceeds allowances of 0" (
+  before: window.Figure,
+  after: window.Figure,
+) {
+  expect is_breach(on_p99(:higher, 0.0, 0.0), before, after) == (after > before)
+  expect is_breach(on_p99(:lower, 0.0, 0.0), before, after) == (after < before)
+}
+
 test "with no percentage, any move the worse way exceeds allowed_percent, and no other does" {
   before = each(0.0, -0.0, 5e-324)
   expect is_breach(on_p99(:higher, none, 1e100), before, 1.0)

@@ -44,14 +44,16 @@ fn Rule.movement(self, pair: Pair) -> (F64, F64?) {
   (sign * (shown.change else panic("both have it")), shown.percent.map(each => sign * each))
 }
 
+fn is_over(amount: F64, allowance: F64) -> Bool { amount > allowance + allowance * 0.000_000_001 }
+
 fn Rule.counts_as(self, pair: Pair) -> Text {
   baseline = pair.baseline else return "unpaired"
   if not baseline.figures.has(@figure) or not pair.canary.figures.has(@figure) { return "missing" }
   (change, percent) = @movement(pair)
   var exceeded = List<Bool>()
-  if @allowed_change is some(most) { exceeded.push(change > most) }
+  if @allowed_change is some(most) { exceeded.push(is_over(change, most)) }
   if @allowed_percent is some(most) {
-    exceeded.push(if percent is some(share) { share > most } else { change > 0.0 })
+    exceeded.push(if percent is some(share) { is_over(share, most) } else { change > 0.0 })
   }
 
   if exceeded.has(false) { "within" } else { "breached" }
@@ -84,7 +86,8 @@ fn overall(results: [Result]) -> Text {
 
 // ## Random thresholds
 
-// Some of the allowances are exactly what a comparison reports.
+// Some of the allowances are exactly what a comparison reports, and some are just short of it, by
+// half a billionth or by two.
 fn random_rules(edit rng: Rng, pairs: [Pair]) -> List<Rule> {
   shown = pairs.flat_map(pair => copy pair.differences)
   changes = shown.filter_map(each => (try each.change).abs()) + [0.0, 0.3]
@@ -93,7 +96,8 @@ fn random_rules(edit rng: Rng, pairs: [Pair]) -> List<Rule> {
   for metric in ["latency", "latency_p%"] {
     for figure in ["P99", "errors", "mean"] {
       for worse in ["higher", "lower"] {
-        (change, percent) = (pick(edit rng, changes), pick(edit rng, percents))
+        share = pick(edit rng, [1.0, 1.0, 0.999_999_999_5, 0.999_999_998])
+        (change, percent) = (share * pick(edit rng, changes), share * pick(edit rng, percents))
         given = rng.below(3)
         rules.push(Rule {
           metric,
