@@ -18,6 +18,7 @@
 12. A rename moves all of a release's windows, or, if it's refused, none. No reply shows it half done.
 13. A rename changes nothing about a window but its release, and neither loses nor repeats one.
 14. Once I'm told that my password has changed, no unused code that was made with the old one lets anyone in, even if it was being made at that moment.
+15. A canary breaches exactly when it exceeds every allowance. A move exceeds one only if it's beyond it by more than a billionth of that allowance.
 
 ## Other rules
 - A window includes its start and not its end, so two may touch. An overlap gets 409 `overlap`, whatever the windows' kinds or mixes, and so does the same window sent again without an idempotency key.
@@ -31,7 +32,7 @@
 - Pairs are worked out on each read, so storing a nearer baseline, deleting one or renaming a release changes them. A baseline may be of any age, and may serve several canaries. A search's filter picks canaries, and never limits their baselines.
 - Asking for the comparison of a baseline window gets 404 `not_a_canary`.
 - A threshold's `metric` and `figure` are named as in a window. Its allowances are from 0 to 1e100, `tolerated` from 0 to 1,000,000, and `min_windows` from 1 to 1,000,000. No two of a service's share a metric, figure and `worse`. A bad list gets 400, and changes nothing.
-- A canary breaches a threshold only if its figure moved the worse way by more than every allowance that's given, going by the `change` and `percent` that its comparison reports. Where `percent` is null, any move the worse way exceeds `allowed_percent`.
+- Rule 15 goes by the `change` and `percent` that a canary's comparison reports, which aren't rounded to suit it. Where `percent` is null, any move the worse way exceeds `allowed_percent`.
 - A verdict covers all of the release's canaries, however many. It's worked out on each request, from the thresholds and windows as they stood at one moment, and doesn't hold up the team's writes.
 - A verdict's `since` leaves out canaries that start before it, and never limits their baselines. An empty `since` gets 400, so that a pipeline's unset variable can't bring back an earlier trial.
 - A service that has no thresholds has an empty list of them, and its releases are `inconclusive`. So is a release that has no canaries. Neither gets 404.

@@ -75,8 +75,12 @@ fi
 Each canary of the threshold's metric counts as one of these:
 - `unpaired`, if it has no baseline;
 - `missing`, if it or its baseline lacks the figure;
-- `breached`, if the figure moved the worse way by more than every allowance that's given. Where the comparison's `percent` is null, any such move exceeds `allowed_percent`;
+- `breached`, if the figure moved the worse way, and that move exceeds every allowance that's given. Where the comparison's `percent` is null, any such move exceeds `allowed_percent`;
 - `within`, otherwise.
+
+**A move exceeds an allowance only if it's beyond it by more than a billionth of that allowance.** So 1 to 1.1 is within 10%, though rounding makes its `percent` 10.000000000000009, and any move the worse way exceeds an allowance of 0.
+
+That has a limit for figures with very many digits, since only about 16 are kept. A move of exactly the allowance is `within` if the allowance is at least a millionth of each figure's size. With a smaller one it can go either way: 1,000,000,000.1 to 1,000,000,000.2 breaches an `allowed_change` of 0.1. Allow a little more for such figures, or store them in a form with fewer digits.
 
 A threshold's `status` is `fail` if `breached` exceeds `tolerated`. It's `pass` if `breached`, `unpaired` and `missing` together don't, and `within` is at least `min_windows`. The `verdict` is `fail` if any threshold fails, and `pass` if there's at least one and all pass. Anything else is `inconclusive`, as is an unknown service or release.
 
@@ -143,7 +147,7 @@ The proofs cover the server's own code, and not its SQL. So for every rule below
 - **Differences.** Each figure of either window is reported once, in order of name. Its `change` is the canary's value minus the baseline's, and its `percent` is that as a share of the baseline's size. Both are null if one window lacks the figure. Otherwise, `percent` is only null if the baseline is zero or the result overflows. A rise is never shown as a fall or as a `change` of zero, and likewise for a fall.
 - **Mixes.** A mix keeps each class's share, and drops only classes with no traffic. Equal mixes are written with their shares in the same order, so that the database can match them.
 - **Storing.** Each window of a batch goes to the database once, as it was sent, with an end that fits its start and length. The pipeline only gets the ids, in order, if the database accepted the batch and the quota check passed for that many windows. The quota check itself is only tested.
-- **Judging a canary.** It's `unpaired`, `missing`, `breached` or `within` by the rules under "Gating a pipeline on the verdict". It's only `within` or `breached` if it has a baseline and both have the figure. It's never `breached` if the figure got no worse. The arithmetic is in floating point, so a move of exactly the allowance can go either way: 1 to 1.1 breaches 10%, and 200 to 220 doesn't.
+- **Judging a canary.** It's `unpaired`, `missing`, `breached` or `within` by the rules under "Gating a pipeline on the verdict". It's only `within` or `breached` if it has a baseline and both have the figure. It's never `breached` if the figure got no worse. The rule of a billionth is applied in floating point, to the `change` and `percent` that the comparison reports. That it lets a move of exactly the allowance through is only tested.
 - **Counting a canary.** It adds one to the right count of a threshold on its metric, and changes no other. The largest breach so far is kept, or the earliest if several tie.
 - **The verdict.** Each threshold's status follows from its counts, and the verdict follows from the statuses. A threshold only passes if it counted a canary as `within`, and would still pass if all those counted as `unpaired` or `missing` had breached. The route that puts these steps together is only tested: that it uses the thresholds that were set, counts every canary once with its own baseline, and replies with that verdict and the right `worst`.
 - **Renaming.** A rename only succeeds if the two names differ and the database reports at least one changed row, and `renamed` is the database's count. The rest is only tested: that the right windows get the new name, and that all of them move or none.
@@ -156,6 +160,7 @@ The proofs cover the server's own code, and not its SQL. So for every rule below
 **Only tested:**
 - **Against a plain list of windows,** with times that differ by a microsecond and results of several pages: the database's search for the nearest baseline, overlaps, quotas, renames, reading windows back, and random filters, sorts, counts and pages. Filters and sorts on `mix` and `figures` only have a few examples.
 - **Against the comparisons that an engineer can read:** a verdict's counts, statuses and `worst`, for random windows, thresholds and `since`.
+- **Against decimal arithmetic,** with figures and allowances of up to six digits: that a move of exactly the allowance is `within`, and the next larger one is `breached`.
 - **Against a plain list of people, codes and keys:** who gets into a team, and which codes are open, after random invitations, changes of role or password, removals and revocations.
 - **With random names and escapes:** that a search refuses each parameter that it doesn't know.
 - **That no reply depends on another team's windows or thresholds.** One scene is played with and without their windows, and then every route is tried and its replies compared byte for byte, including refusals and stores. Random requests are compared in the same way, apart from new ids and the date header. Only those cover thresholds and verdicts, since the scene has none. How long a reply takes does depend on other teams, and can hint at their names (see NOTES.md).

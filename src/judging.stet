@@ -2,7 +2,7 @@
 import json { Json }
 import uuid { Uuid }
 import ./pairing { Comparison }
-import ./threshold { Direction, Threshold }
+import ./threshold { Allowance, Direction, Threshold }
 import ./window { Window }
 
 // ## One canary
@@ -30,13 +30,16 @@ fn toward(direction: Direction, amount: F64) -> F64 {
 
 // Both amounts are positive for a move the worse way.
 fn exceeds(threshold: Threshold, change: F64, percent: F64?) -> Bool {
-  if threshold.allowed_change is some(most) and change <= most { return false }
+  if threshold.allowed_change is some(most) and not is_over(change, most) { return false }
   if threshold.allowed_percent is some(most) and percent is some(share) {
-    return change > 0.0 and share > most
+    return change > 0.0 and is_over(share, most)
   }
 
   change > 0.0
 }
+
+// Figures are rounded to binary, so a move of exactly the allowance can come out a little over it.
+fn is_over(amount: F64, allowance: Allowance) -> Bool { amount - allowance > allowance / 1e9 }
 
 // The ticket's rule, which only the claims use.
 spec fn is_outcome(found: Outcome, threshold: Threshold, comparison: Comparison) -> Bool {

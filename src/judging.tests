@@ -25,11 +25,7 @@ fn compared(baseline: Str, canary: Str, minute: u8 = 1) -> Comparison {
 
 fn p99(value: F64) -> Text { json.object().put("p99", value).finish() }
 
-fn on_p99(
-  worse: Direction,
-  change: threshold.Allowance?,
-  percent: threshold.Allowance?,
-) -> Threshold {
+fn on_p99(worse: Direction, change: Allowance?, percent: Allowance?) -> Threshold {
   Threshold {
     metric: "latency",
     figure: "p99",
@@ -62,8 +58,8 @@ type Exponent = Int where -20 <= it <= 20
 
 fn decimal(digits: Int, exponent: Int) -> F64 { json.decode<F64>("{digits}e{exponent}") }
 
-fn allowance(digits: Int, exponent: Int) -> threshold.Allowance {
-  json.decode<threshold.Allowance>("{digits}e{exponent}")
+fn allowance(digits: Int, exponent: Int) -> Allowance {
+  json.decode<Allowance>("{digits}e{exponent}")
 }
 
 fn moved(before: Int, worse: Direction, by: Int) -> Int {
