@@ -1,31 +1,15 @@
 #!/usr/bin/env python3
 # One caller sends more slow requests than the server has connections to the database. Another team
 # has to be answered while those are all still waiting.
-import contextlib
 import select
 import socket
-import subprocess
 import time
 import urllib.parse
 
-from client import PASSWORD, PORT, Team, call, long_name, psql_command, send, sql, start, threshold, window
+from client import PASSWORD, PORT, Team, call, long_name, send, sql, start, threshold, window
+from waiting import RUNNING, are_all_waiting, holding, let_them_start
 
 MANY = 40
-
-RUNNING = """
-    select count(*) from pg_stat_activity
-    where datname = current_database() and state = 'active' and pid <> pg_backend_pid()
-"""
-
-
-def let_them_start():
-    while sql(RUNNING) == "0":
-        time.sleep(0.02)
-    time.sleep(0.5)
-
-
-def are_all_waiting(connections):
-    return select.select([each.sock for each in connections], [], [], 0)[0] == []
 
 
 def slow_searches(ours, theirs):
@@ -43,14 +27,6 @@ def slow_searches(ours, theirs):
         each.close()  # This cancels the search.
     while sql(RUNNING) != "0":
         time.sleep(0.02)
-
-
-@contextlib.contextmanager
-def holding(lock):
-    with subprocess.Popen(psql_command(), stdin=subprocess.PIPE, stdout=subprocess.PIPE, text=True) as psql:
-        print(f"begin; {lock}; select 'locked';", file=psql.stdin, flush=True)
-        assert psql.stdout.readline() == "locked\n"
-        yield
 
 
 def locked(table):
