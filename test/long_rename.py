@@ -3,12 +3,15 @@
 # request that's answered meanwhile hasn't waited for it.
 import contextlib
 import itertools
+import pathlib
+import re
 import select
 import time
 
 from client import PASSWORD, PORT, Team, call, send, sql, start, threshold, window
 from waiting import RUNNING, are_all_waiting, holding
 
+MANY = 20  # The server has 16 connections to the database.
 LOCKED_OUT = RUNNING + "and wait_event_type = 'Lock'"
 RENAME = {"service": "checkout", "from": "HEAD", "to": "v2"}
 numbers = itertools.count()
@@ -31,6 +34,50 @@ def send_store(team):
 
 def add_key(team):
     return call(team.owner, "POST", f"{team.path}/keys", {"label": "spare", "password": PASSWORD})[1]
+
+
+def add_owner(team, token):
+    code = call(team.owner, "POST", f"{team.path}/invitations", {"role": "owner", "password": PASSWORD})[1]
+    assert call(token, "POST", "/invitations/accept", code)[0] == 200
+
+
+def check_is_answered(team):
+    assert status_at_once(send_store(team)) == 201
+    assert status_at_once(send(team.owner, "GET", f"{team.path}/windows/count")) == 200
+    assert status_at_once(send(team.key, "GET", f"{team.path}/verdict?service=checkout&release=v2")) == 200
+
+
+# Every route that writes, with a valid body.
+WRITES = {
+    "POST /join": {"name": "a name", "password": PASSWORD},
+    "POST /login": {"name": "a name", "password": PASSWORD},
+    "POST /logout": None,
+    "POST /password": {"password": PASSWORD, "new_password": PASSWORD},
+    "POST /teams": {"name": "another"},
+    "POST /invitations/accept": {"code": "no such code"},
+    "POST /teams/:team/invitations": {"role": "engineer", "password": PASSWORD},
+    "PUT /teams/:team/people/:id": {"role": "owner", "password": PASSWORD},
+    "DELETE /teams/:team/people/:id": None,
+    "POST /teams/:team/keys": {"label": "spare", "password": PASSWORD},
+    "DELETE /teams/:team/keys/:id": None,
+    "POST /teams/:team/windows": {"service": "checkout", "release": "v0", "windows": [window(0)]},
+    "DELETE /teams/:team/windows/:id": None,
+    "POST /teams/:team/releases/rename": RENAME,
+    "PUT /teams/:team/thresholds": {"service": "checkout", "thresholds": [threshold()]},
+}
+TEAM_WRITES = [route for route in WRITES if ":team" in route]
+
+
+def check_that_no_write_is_left_out():
+    source = "".join(path.read_text() for path in pathlib.Path(__file__).parent.parent.glob("src/*.stet"))
+    assert set(re.findall(r'"((?:POST|PUT|PATCH|DELETE) /[^"]*)"', source)) == set(WRITES)
+
+
+def request_for(route, caller, team):
+    """Returns the arguments of `send`, for the owner or the key of the team `caller`."""
+    method, path = route.split()
+    path = path.replace("/teams/:team", team.path).replace(":id", "00000000-0000-4000-8000-000000000000")
+    return caller.key if path.endswith("/windows") else caller.owner, method, path, WRITES[route]
 
 
 @contextlib.contextmanager
@@ -59,8 +106,37 @@ def outsider_who_is_renaming():
         assert status_at_once(send(b.owner, "PUT", f"{a.path}/thresholds", thresholds)) == 404
 
 
+def outsiders_never_wait():
+    """That's whether it's the outsider who is renaming, or the team that they write to."""
+    a, b = new_team(), new_team()
+    with renaming(a):
+        for route, (caller, team), key in itertools.product(TEAM_WRITES, [(a, b), (b, a)], [None, "K"]):
+            sent = [send(*request_for(route, caller, team), idempotency_key=key) for _ in range(MANY)]
+            check_is_answered(b)
+            assert [status_at_once(each) for each in sent] == [404] * MANY, (route, key)
+
+
+def repeats_hold_up_nobody():
+    """A request under the rename's key may wait to see how that ends, but even its own team mustn't."""
+    a, b = new_team(), new_team()
+    add_owner(b, a.owner)
+    routes = ["POST /teams", "POST /invitations/accept"] + TEAM_WRITES
+    routes.remove("POST /teams/:team/windows")  # That's for keys, whose idempotency keys are their own.
+    with renaming(a):
+        sent = []
+        for route in routes:
+            sent += [send(*request_for(route, a, b), idempotency_key="K") for _ in range(MANY)]
+            time.sleep(0.1)
+            check_is_answered(b)
+    statuses = {each.getresponse().status for each in sent}
+    assert statuses == {201, 409}, statuses  # Only an invitation ignores the key.
+
+
+check_that_no_write_is_left_out()
 server = start(PORT)
 try:
     outsider_who_is_renaming()
+    outsiders_never_wait()
+    repeats_hold_up_nobody()
 finally:
     server.kill()
