@@ -48,10 +48,11 @@
 - In a filter, `contains`, `starts_with` and `like` ignore the case of ASCII letters. A `like` has `%` for any run of characters and `_` for one, and no escape.
 - Anyone who can reach the server may join and start any number of teams. So the limits only stop accidents: each new team has a fresh quota, and slow searches from four accounts can hold up every team.
 - The time that a search takes may hint that a service, release or metric is common in other teams, though not in which.
-- Someone outside a team gets 404 from its routes, and someone whose role is too low gets 403.
+- Someone outside a team gets 404 from its routes, without waiting for any rename, and someone whose role is too low gets 403.
 - A pipeline's key only stores windows and asks for verdicts, and a person's session never stores windows. Either gets 401 on a route that's only for the other.
 - Making a key, inviting someone and setting a role each take the caller's own `password`, whatever the role. Removing someone doesn't. A missing one gets 400 and a wrong one 403 `bad_password`, and neither changes anything. After five wrong guesses on any of those routes, there's one every 30 s, and the rest wait or get 429.
 - The reply to a request that has a password isn't kept. So a change of role that's repeated under its `Idempotency-Key` gets 409 `already_done`.
+- A write waits for any other that has the same caller and `Idempotency-Key`, even if that's for another team. If it's still waiting at the end of its 30 s, it gets 429 `busy` or 503.
 - A key is shown once, and works until it's revoked.
 - Removing a person revokes every key that they made for that team, in the same step, whatever their role is by then, and even if they remove themselves. Those keys stay revoked if they rejoin, and the windows that the keys stored remain. A change of role revokes nothing, and nor does a removal that's refused.
 - An invitation works once, for whoever has its code, within a week. Removing anyone or setting their role cancels the team's open invitations. Those that an older version made without a password work out their week.

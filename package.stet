@@ -7,7 +7,7 @@ limits src/main.stet
 
   // One file says which rows a statement can reach. Plain SQL could reach any.
   only src/access may use server/tables, api_keys_sql.tenant_key_rights, owned.owner_by_row_in
-  only src/access may use members_sql.member_names
+  only src/access may use owned.owner_by_row, members_sql.member_names
   nobody may use db.unchecked
 
   // Even that file can't ask for every team's rows at once.

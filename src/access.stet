@@ -79,10 +79,23 @@ fn admit_maybe_key(edit tx: Tx, by: SignedIn<Text>, team_id: Str, roles: [Role])
     if refusal.status == 404
         and api_keys_sql.caller_key_id(by) is not none
         and tx.one<Text>("select id from {teams_of(by)}") is none {
-      fail error.new(401, "sign in to do this", code: "bad_key")
+      fail revoked_key()
     }
 
     fail refusal
+  }
+}
+
+fn revoked_key() -> error.Error { error.new(401, "sign in to do this", code: "bad_key") }
+
+// Refuses them as the route would, but without waiting for anything. It admits nobody.
+pub fn refuse_outsider(caller_id: Str, team_id: Str) {
+  if caller_id.starts_with("key:") {
+    team = owned.owner_by_row(Seats.whole(), "who", caller_id) else fail revoked_key()
+    if team.id != team_id { fail error.not_found() }
+  } else {
+    team = error.found(owned.owner_by_row(Teams.whole(), "id", team_id))
+    _ = error.found(db.one<Text>("select who from {Seats.readable(team)} where who = {caller_id}"))
   }
 }
 

@@ -60,16 +60,19 @@ claim never uses access.Asker.windows except [verdicts.show_verdict]
 claim never uses access.Asker.threshold_lists except [verdicts.show_verdict]
 
 fn add_routes(edit router: http.Router<Text>) {
-  accounts.add_routes(edit router)
-  teams.add_routes(edit router)
-  invitations.add_routes(edit router)
-  pipeline_keys.add_routes(edit router)
-  storing.add_routes(edit router)
-  renaming.add_routes(edit router)
-  searching.add_routes(edit router)
-  comparing.add_routes(edit router)
-  setting.add_routes(edit router)
-  verdicts.add_routes(edit router)
+  router.with(http.Options { max_body: 65_536 }, group => {
+    accounts.add_routes(edit group)
+    teams.add_routes(edit group)
+    invitations.add_routes(edit group)
+    pipeline_keys.add_routes(edit group)
+    storing.add_routes(edit group)
+    renaming.add_routes(edit group)
+    searching.add_routes(edit group)
+    comparing.add_routes(edit group)
+    setting.add_routes(edit group)
+    verdicts.add_routes(edit group)
+  })
+
   router.health("/healthz", () => true)
 }
 
@@ -80,7 +83,9 @@ fn main() {
   host = settings.host("HOST") else "127.0.0.1"
   port = settings.port("PORT") else 8080
   window_quota = quota.from_settings()
-  http_config = http.Config { max_body: 65_536 }
+
+  // This is the most that any route takes, since src/turns.stet can't wait for a larger body.
+  http_config = http.Config { max_body: 2_000_000 }
 
   // Check the settings first, since a migration can't be undone.
   http_config.validate(host)

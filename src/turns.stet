@@ -5,6 +5,7 @@ import error
 import server/http
 import server/owned
 import server/slots
+import ./access
 
 // A server has 16 connections, unless SQL_POOL says otherwise.
 const max_at_once = 4
@@ -48,17 +49,37 @@ fn InTurns.run_write(
   steps: http.OrderSteps<Text>,
   route: http.Match,
 ) -> http.Response {
-  (_, in_path) = arrived.values(route).first_where(((name, _)) => name == "team")
-    else return arrived.run(steps, route)
-  team = Text(in_path)
-  if arrived.caller() is none { return arrived.run(steps, route) }
-  if arrived.pattern(route) == "/teams/:team/releases/rename" {
+  caller = arrived.caller() else return arrived.run(steps, route)
+  (_, in_path) = arrived.values(route).first_where(((name, _)) => name == "team") else {
     arrived.read_body(steps, @max_body)
-    return between_renames(team, () => arrived.run(steps, route))
+    return after_repeats(caller, idempotency_key(arrived), () => arrived.run(steps, route))
   }
 
-  between_renames(team, () => {})
-  arrived.run(steps, route)
+  team = Text(in_path)
+  access.refuse_outsider(caller, team)
+  is_rename = arrived.pattern(route) == "/teams/:team/releases/rename"
+  arrived.read_body(steps, @max_body)
+  after_repeats(caller, idempotency_key(arrived), () => {
+    if is_rename {
+      return between_renames(team, () => arrived.run(steps, route))
+    }
+
+    between_renames(team, () => {})
+    arrived.run(steps, route)
+  })
+}
+
+// A route refuses a malformed one itself.
+fn idempotency_key(arrived: http.Arrived<Text>) -> Text? {
+  arrived.request().header("idempotency-key").map(key => Text(key)) catch _ { none }
+}
+
+// A request waits for any other that has its caller and its idempotency key, whatever their routes
+// and teams. So it does that before it takes a team's turn or a connection.
+fn after_repeats<R>(caller: Str, key: Text?, work: fn() -> R fails error.Error) -> R {
+  given = key else return work()
+  slots.run_when_free("repeats of {caller} under {given}", () => 1, forever, work)
+    else fail error.new(429, "Another request with this key is still running.", code: "busy")
 }
 
 // Waits for as long as the request may take.

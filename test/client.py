@@ -24,13 +24,18 @@ def start(port):
     raise AssertionError("the server didn't start")
 
 
-def send(token, method, path, body=None, port=PORT, idempotency_key=None):
-    """Returns the connection, without waiting for a response."""
+def headers_for(token, idempotency_key):
     headers = {"Content-Type": "application/json"}
     if token:
         headers["Authorization"] = f"Bearer {token}"
     if idempotency_key:
         headers["Idempotency-Key"] = idempotency_key
+    return headers
+
+
+def send(token, method, path, body=None, port=PORT, idempotency_key=None):
+    """Returns the connection, without waiting for a response."""
+    headers = headers_for(token, idempotency_key)
     connection = http.client.HTTPConnection("127.0.0.1", port, timeout=60)
     connection.request(method, path, None if body is None else json.dumps(body), headers)
     return connection

@@ -2,13 +2,15 @@
 # Who waits for a rename. Each one here is stuck on a locked window until the test lets it go, so a
 # request that's answered meanwhile hasn't waited for it.
 import contextlib
+import http.client
 import itertools
+import json
 import pathlib
 import re
 import select
 import time
 
-from client import PASSWORD, PORT, Team, call, send, sql, start, threshold, window
+from client import PASSWORD, PORT, Team, call, headers_for, send, sql, start, threshold, window
 from waiting import RUNNING, are_all_waiting, holding
 
 MANY = 20  # The server has 16 connections to the database.
@@ -27,9 +29,29 @@ def status_at_once(connection):
     return connection.getresponse().status
 
 
+def new_batch(team, size=1):
+    """Returns the arguments of `send`."""
+    batch = {"service": "checkout", "release": "v1", "windows": [window(next(numbers)) for _ in range(size)]}
+    return team.key, "POST", f"{team.path}/windows", batch
+
+
 def send_store(team):
-    batch = {"service": "checkout", "release": "v1", "windows": [window(next(numbers))]}
-    return send(team.key, "POST", f"{team.path}/windows", batch)
+    return send(*new_batch(team))
+
+
+class Upload:
+    """A request that stops ten bytes into its body."""
+
+    def __init__(self, token, method, path, body, idempotency_key=None):
+        content = json.dumps(body or {}).ljust(20).encode()
+        headers = {**headers_for(token, idempotency_key), "Content-Length": len(content)}
+        self.connection = http.client.HTTPConnection("127.0.0.1", PORT, timeout=60)
+        self.connection.request(method, path, content[:10], headers)
+        self.rest = content[10:]
+
+    def finish(self):
+        self.connection.send(self.rest)
+        return self.connection
 
 
 def add_key(team):
@@ -132,11 +154,22 @@ def repeats_hold_up_nobody():
     assert statuses == {201, 409}, statuses  # Only an invitation ignores the key.
 
 
+def retry_passes_an_upload_that_has_stalled():
+    team = new_team()
+    request = new_batch(team, 1000)
+    stalled = Upload(*request, idempotency_key="K")
+    time.sleep(0.2)
+    assert status_at_once(send(*request, idempotency_key="K")) == 201
+    assert status_at_once(stalled.finish()) == 201
+    assert team.get("/windows/count")[1]["count"] == 1000
+
+
 check_that_no_write_is_left_out()
 server = start(PORT)
 try:
     outsider_who_is_renaming()
     outsiders_never_wait()
     repeats_hold_up_nobody()
+    retry_passes_an_upload_that_has_stalled()
 finally:
     server.kill()
