@@ -58,9 +58,12 @@ def add_key(team):
     return call(team.owner, "POST", f"{team.path}/keys", {"label": "spare", "password": PASSWORD})[1]
 
 
+def invite(team):
+    return call(team.owner, "POST", f"{team.path}/invitations", {"role": "owner", "password": PASSWORD})[1]
+
+
 def add_owner(team, token):
-    code = call(team.owner, "POST", f"{team.path}/invitations", {"role": "owner", "password": PASSWORD})[1]
-    assert call(token, "POST", "/invitations/accept", code)[0] == 200
+    assert call(token, "POST", "/invitations/accept", invite(team))[0] == 200
 
 
 def check_is_answered(team):
@@ -164,6 +167,28 @@ def retry_passes_an_upload_that_has_stalled():
     assert team.get("/windows/count")[1]["count"] == 1000
 
 
+def batches_that_were_on_their_way():
+    a, b = new_team(), new_team()
+    uploads = [Upload(*new_batch(a)) for _ in range(16)]
+    time.sleep(0.3)
+    with renaming(a):
+        sent = [each.finish() for each in uploads]
+        time.sleep(0.3)
+        check_is_answered(b)
+    assert [each.getresponse().status for each in sent] == [201] * 16
+    assert a.get("/windows/count", filter='release = "v1"')[1]["count"] == 16
+
+
+def one_code_sent_many_times():
+    a, b, newcomer = new_team(), new_team(), new_team().owner
+    code = invite(a)
+    with renaming(a):
+        sent = [send(newcomer, "POST", "/invitations/accept", code) for _ in range(16)]
+        time.sleep(0.3)
+        check_is_answered(b)
+    assert sorted(each.getresponse().status for each in sent) == [200] + [404] * 15
+
+
 check_that_no_write_is_left_out()
 server = start(PORT)
 try:
@@ -171,5 +196,7 @@ try:
     outsiders_never_wait()
     repeats_hold_up_nobody()
     retry_passes_an_upload_that_has_stalled()
+    batches_that_were_on_their_way()
+    one_code_sent_many_times()
 finally:
     server.kill()
