@@ -74,6 +74,7 @@ def threshold(**fields):
 
 class Team:
     def __init__(self, name):
+        self.name = name
         self.owner = call(None, "POST", "/join", {"name": name, "password": PASSWORD})[1]["token"]
         self.path = "/teams/" + call(self.owner, "POST", "/teams", {"name": name})[1]["id"]
         new_key = {"label": "deploys", "password": PASSWORD}

@@ -2,6 +2,7 @@
 # Who waits for a rename. Each one here is stuck on a locked window until the test lets it go, so a
 # request that's answered meanwhile hasn't waited for it.
 import contextlib
+import copy
 import http.client
 import itertools
 import json
@@ -21,6 +22,15 @@ numbers = itertools.count()
 
 def new_team():
     return Team(f"team{next(numbers)}")
+
+
+def other_team_of(team):
+    """Returns a new team that has the same owner, with a session of its own."""
+    other = copy.copy(team)
+    other.owner = call(None, "POST", "/login", {"name": team.name, "password": PASSWORD})[1]["token"]
+    other.path = "/teams/" + call(other.owner, "POST", "/teams", {"name": "other"})[1]["id"]
+    other.key = add_key(other)["key"]
+    return other
 
 
 def status_at_once(connection):
@@ -87,7 +97,7 @@ WRITES = {
     "DELETE /teams/:team/keys/:id": None,
     "POST /teams/:team/windows": {"service": "checkout", "release": "v0", "windows": [window(0)]},
     "DELETE /teams/:team/windows/:id": None,
-    "POST /teams/:team/releases/rename": RENAME,
+    "POST /teams/:team/releases/rename": {**RENAME, "from": "no such release"},
     "PUT /teams/:team/thresholds": {"service": "checkout", "thresholds": [threshold()]},
 }
 TEAM_WRITES = [route for route in WRITES if ":team" in route]
@@ -106,12 +116,13 @@ def request_for(route, caller, team):
 
 
 @contextlib.contextmanager
-def renaming(team):
+def renaming(team, just_before=lambda: None):
     """The team's owner is renaming throughout the block, under the idempotency key K."""
     [id] = team.store("HEAD", [window(next(numbers))])[1]["ids"]
     with holding(f"update metric_window set release = release where id = '{id}'"):
+        just_before()
         rename = send(team.owner, "POST", f"{team.path}/releases/rename", RENAME, idempotency_key="K")
-        while sql(LOCKED_OUT) == "0":
+        while sql(LOCKED_OUT + "and query like '%set release%'") == "0":
             time.sleep(0.02)
         yield
         assert are_all_waiting([rename])
@@ -189,6 +200,51 @@ def one_code_sent_many_times():
     assert sorted(each.getresponse().status for each in sent) == [200] + [404] * 15
 
 
+def only_the_rename_waits_in_the_database():
+    """That's however far the team's other writes had got when it began."""
+    b = new_team()
+    for route in TEAM_WRITES:
+        alone = new_team()
+        usual = [send(*request_for(route, alone, alone)).getresponse().status for _ in range(2)]
+        a, sent = new_team(), []
+        request = request_for(route, a, a)
+
+        def send_many():
+            sent.extend(send(*request) for _ in range(MANY))
+
+        uploads = [Upload(*request) for _ in range(MANY)]
+        with renaming(a, just_before=send_many):
+            sent.extend(each.finish() for each in uploads)
+            send_many()
+            time.sleep(0.3)
+            assert sql(LOCKED_OUT) == "1", route
+            check_is_answered(b)
+        statuses = sorted(each.getresponse().status for each in sent)
+        assert statuses == usual[:1] + usual[1:] * (len(sent) - 1), (route, statuses)
+
+
+def renaming_owners_other_team():
+    """Whatever they do to their own account meanwhile, their other team and its keys go on."""
+    for route in [route for route in WRITES if route not in TEAM_WRITES + ["POST /join", "POST /login"]]:
+        a = new_team()
+        b = other_team_of(a)
+        with renaming(a):
+            assert b.store("HEAD", [window(0)])[0] == 201
+            assert status_at_once(send(b.owner, "POST", f"{b.path}/releases/rename", RENAME)) == 200
+            sent = [send(*request_for(route, a, a)) for _ in range(MANY)]
+            time.sleep(0.3)
+            assert sql(LOCKED_OUT) == "1", route
+            check_is_answered(b)
+            assert status_at_once(send(*request_for("PUT /teams/:team/thresholds", b, b))) == 204
+        statuses = sorted(each.getresponse().status for each in sent)
+        assert statuses == {
+            "POST /logout": [204] + [401] * (MANY - 1),
+            "POST /password": [200] + [401] * (MANY - 1),
+            "POST /teams": [201] * MANY,
+            "POST /invitations/accept": [404] * MANY,
+        }[route], (route, statuses)
+
+
 check_that_no_write_is_left_out()
 server = start(PORT)
 try:
@@ -198,5 +254,7 @@ try:
     retry_passes_an_upload_that_has_stalled()
     batches_that_were_on_their_way()
     one_code_sent_many_times()
+    only_the_rename_waits_in_the_database()
+    renaming_owners_other_team()
 finally:
     server.kill()
