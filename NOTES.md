@@ -1,7 +1,7 @@
 # Notes
 
 ## Open questions
-- What should a rename do if a window of `from` overlaps one of `to`, of the same metric? The ticket says that every window moves and that `to` may have some, but that would break rule 4, and dropping either window would break rule 13. For now the whole rename gets 409 `overlap`, and the owner can delete one of the two and ask again.
+- What should happen if more than a dozen teams rename at the same moment? Each rename needs one of its copy's connections to the database, so that many can take them all, and hold up other teams in spite of rule 16. A cap on renames would break that rule too, by making one team's rename wait for another's. For now there's no cap, and `SQL_POOL` gives a copy more connections.
 
 ## Rules that must always hold
 1. My canary is only compared with a baseline window of another release of the same service and metric, with its traffic mix and length, that ended no later than it started.
@@ -19,6 +19,7 @@
 13. A rename changes nothing about a window but its release, and neither loses nor repeats one.
 14. Once I'm told that my password has changed, no unused code that was made with the old one lets anyone in, even if it was being made at that moment.
 15. A canary breaches exactly when it exceeds every allowance. A move exceeds one only if it's beyond it by more than a billionth of that allowance.
+16. On one copy of the server, a rename never makes another team wait, and an outsider's request never makes my team wait for one.
 
 ## Other rules
 - A window includes its start and not its end, so two may touch. An overlap gets 409 `overlap`, whatever the windows' kinds or mixes, and so does the same window sent again without an idempotency key.
@@ -38,6 +39,7 @@
 - A service that has no thresholds has an empty list of them, and its releases are `inconclusive`. So is a release that has no canaries. Neither gets 404.
 - A service or a release exists by having windows, though a service may have thresholds before that. Its name belongs to the team, so two teams may each have a "checkout".
 - An owner's rename gives every window of one service's release `from`, of either kind, to the release `to`, which may already have some. It takes no password, and uses none of the quota. The old name isn't remembered, so a later batch that's sent under it is stored under it.
+- A rename that would make two windows overlap is refused whole, with 409 `overlap`.
 - A rename that takes over 30 s gets 503, so a release of some hundreds of thousands of windows can be too large to rename.
 - Each page of a search is of one moment, so pages that are read on either side of a rename may miss or repeat its windows, if the search filters or sorts by `release`.
 - A rename's three names follow the rules for names in a window. A missing or bad one gets 400, and so does a `to` that equals `from`. Otherwise, if the service has no windows of `from`, it gets 404.
@@ -62,4 +64,5 @@
 - A batch that would take a team over its quota gets 409 `too_many_windows`.
 - Each copy of the server runs four of a person's reads at a time. The rest wait, and get 429 `busy` after 25 s. The same goes for a key's.
 - Each copy also works out two of a team's verdicts at a time, and four in all unless `SQL_POOL` is set. The rest wait, so two teams' very large verdicts can hold up other verdicts, though nothing else. A request for one may take an hour, and is refused if its caller has left the team by the time that it's ready.
-- While a rename runs, its team's other writes wait, and its reads don't. A write that's still waiting at the end of its 30 s gets 429 `busy` or 503. Writes that are sent to the same copy of the server hold up no other team meanwhile. On another copy, each takes a connection to the database, so a dozen of them can hold up that copy until the rename ends.
+- While a rename runs, its team's other writes wait. Its reads don't, and nor does accepting one of its invitations. A write that's still waiting at the end of its 30 s gets 429 `busy` or 503. On another copy of the server, each such write takes a connection to the database, so a dozen of them can hold up that copy until the rename ends.
+- A person's logout or change of password waits for the renames that they've already sent, and any that they send after it may wait for it. Their other writes don't, and nor do their keys'.

@@ -97,7 +97,7 @@ The reply's `renamed` says how many windows moved, or it's 404 if the service ha
 
 If a window of `from` overlaps one of `to` that has the same metric, the rename gets 409 `overlap`, and nothing moves. Delete one of the two, and ask again.
 
-**A release can be too large to rename.** There's no limit on the number of windows, but a rename has 30 seconds, like any other write. One that runs out of time gets 503, and moves nothing unless it was already committing, so count the windows of `from` to be sure. On a 4-core machine, 5,000 windows took under half a second, 200,000 took 20 seconds, and 400,000 were too many. The team's other writes wait until it ends, including the revoking of keys, so choose a quiet time for a large one.
+**A release can be too large to rename.** There's no limit on the number of windows, but a rename has 30 seconds, like any other write. One that runs out of time gets 503, and moves nothing unless it was already committing, so count the windows of `from` to be sure. On a 4-core machine, 5,000 windows took under half a second, 200,000 took 20 seconds, and 400,000 were too many. The team's other writes wait until it ends, including the revoking of keys, so choose a quiet time for a large one. Other teams don't wait on that copy of the server, though they can on a second one (see NOTES.md).
 
 ## Routes
 | Route | Who | What it does |
@@ -164,5 +164,5 @@ The proofs cover the server's own code, and not its SQL. So for every rule below
 - **Against a plain list of people, codes and keys:** who gets into a team, and which codes are open, after random invitations, changes of role or password, removals and revocations.
 - **With random names and escapes:** that a search refuses each parameter that it doesn't know.
 - **That no reply depends on another team's windows or thresholds.** One scene is played with and without their windows, and then every route is tried and its replies compared byte for byte, including refusals and stores. Random requests are compared in the same way, apart from new ids and the date header. Only those cover thresholds and verdicts, since the scene has none. How long a reply takes does depend on other teams, and can hint at their names (see NOTES.md).
-- **On the built server,** by scripts that need `psql`: that a search, a page of comparisons or a verdict reads only a few times as many rows as its team has, even beside a much larger team; that one person's slow reads don't hold up other teams; that a verdict on 20,000 canaries takes under ten seconds; that a rename of 5,000 does too, and another copy never shows it half done; that a team's batches don't hold up other teams if they're sent to the same copy after its rename has begun (REVIEWS.md has writes that do); that slow verdicts hold up no write, and aren't sent to a key that was revoked or a person who was removed meanwhile; and that busy keys can't hold up their revocation or their maker's removal, and store nothing after it.
+- **On the built server,** by scripts that need `psql`: that a search, a page of comparisons or a verdict reads only a few times as many rows as its team has, even beside a much larger team; that one person's slow reads don't hold up other teams; that a verdict on 20,000 canaries takes under ten seconds; that a rename of 5,000 does too, and another copy never shows it half done; that on one copy, other teams are answered during a rename, whichever writes were sent before or during it, by whom, and under whichever idempotency key; that an outsider's 404 doesn't wait for a rename; that slow verdicts hold up no write, and aren't sent to a key that was revoked or a person who was removed meanwhile; and that busy keys can't hold up their revocation or their maker's removal, and store nothing after it.
 - **By examples and simulations:** that every route keeps roles apart; that a batch is stored whole and once, through crashes and races; that a release is renamed whole, and that a person and their keys go together, through those too; that a list of thresholds is checked, and replaced whole; that a verdict is of one moment, while others set thresholds, store and delete; that a code that's made as its maker's password changes is refused or canceled; the upgrade of old keys; and names, accounts, invitations and keys.

@@ -10,5 +10,8 @@ limits src/main.stet
   only src/access may use owned.owner_by_row, members_sql.member_names
   nobody may use db.unchecked
 
+  // A team is only locked by admitting a caller to the one in the path, which src/turns.stet sees.
+  nobody may use db.Tx.lock
+
   // Even that file can't ask for every team's rows at once.
   nobody may use other opt-outs

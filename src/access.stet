@@ -301,11 +301,12 @@ pub fn cancel_invitations_of_teams_owned_by(edit tx: Tx, person: SignedIn<Text>)
   }
 }
 
-// Spends the invitation that has this code, and gives the caller its role in its team.
+// Spends the invitation that has this code, and gives the caller its role in its team. It mustn't
+// lock the team, since src/turns.stet can't tell from the path which team's rename it would wait
+// for. The invitation's row keeps it in order with other accepts, and with a cancellation.
 pub fn join_team(edit tx: Tx, person: SignedIn<Text>, code: Str) -> row_ids.Id<Teams> {
   hash = sha256.sha256(code)
   team = error.found(owned.owner_by_row_in(edit tx, Invitations.whole(), "code_hash", hash))
-  tx.lock(team)
   role = error.found(tx.execute_one<Role>("""
     delete from {Invitations.writable(team)} where code_hash = {hash} and expires_at > now()
     returning role

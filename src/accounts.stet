@@ -5,6 +5,7 @@ import server/members
 import server/verbs { Verbs }
 import ./access
 import ./database { accounts }
+import ./turns
 
 pub fn add_routes(edit router: http.Router<Text>) {
   router.write("POST /logout", log_out)
@@ -27,15 +28,20 @@ fn log_in(_: Anyone<NoLimit>, request: Request) -> Response {
 }
 
 fn log_out(caller: SignedIn<Text>, request: Request) -> Response {
-  members.log_out(request, caller, accounts)
+  turns.between_renames_by(caller.id, () => members.log_out(request, caller, accounts))
 }
 
 // Ends all of the caller's sessions, and replies with a new one. Whoever knew the old password may
 // have made invitations with it, so those go too.
 fn change_password(caller: SignedIn<Text>, request: Request) -> Response {
   (current, new) = (account.password_in(request), account.password_in(request, "new_password"))
-  members.new_password(request, caller, current, new, accounts, (edit tx, member) => {
-    access.cancel_invitations_of_teams_owned_by(edit tx, caller)
-    member.to_response()
+
+  // A guess may have to wait for a minute, and mustn't keep the person from logging out meanwhile.
+  members.confirm_password(request, caller, current, accounts)
+  turns.between_renames_by(caller.id, () => {
+    members.new_password(request, caller, current, new, accounts, (edit tx, member) => {
+      access.cancel_invitations_of_teams_owned_by(edit tx, caller)
+      member.to_response()
+    })
   })
 }

@@ -1,4 +1,5 @@
-import server/scenarios { Reply, TestClient, anonymous, as_user }
+import tasks
+import server/scenarios { Reply, TestClient, anonymous, as_user, wait }
 import ./main { with_server }
 
 with scenarios
@@ -39,5 +40,28 @@ test "a new password ends the old one and its sessions" {
     expect ann.post("/logout", "").status() == 401
     expect try_login("ann", password_of("ann")).status() == 401
     expect try_login("ann", "a-better-password").status() == 200
+  })
+}
+
+test "a guess at the password that has to wait doesn't hold up a logout" {
+  with_server(() => {
+    ann = sign_up("ann")
+    for _ in 0..5 {
+      expect request_new_password(ann, "a-wrong-password", "a-better-password").status() == 403
+    }
+
+    (guessed_at, logged_out_at) = tasks.all(
+      () => {
+        _ = request_new_password(ann, "a-wrong-password", "a-better-password")
+        Clock.now()
+      },
+      () => {
+        wait(100ms)
+        expect ann.post("/logout", "").status() == 204
+        Clock.now()
+      },
+    )
+
+    expect logged_out_at + 500ms < guessed_at
   })
 }

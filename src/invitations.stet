@@ -52,5 +52,5 @@ fn accept(person: SignedIn<Text>, edit tx: Tx, invitation: Invitation) -> Joined
 }
 
 // Call this when anyone's access changes, so that they can't get it back with a code that they
-// kept.
+// kept. Call it before changing their seat, since an accept locks its invitation and then the seat.
 pub fn cancel_all(owner: Owner, edit tx: Tx) { tx.execute(owner.cancel_invitations()) }

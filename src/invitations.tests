@@ -46,3 +46,15 @@ test "someone who is removed can't come back with a code that they kept" {
     expect use_code(bo, code).status() == 404
   })
 }
+
+test "nor can they by using it while they're being removed" {
+  with_server(() => {
+    team = start_team("ann")
+    bo = team.add_person("bo", :engineer)
+    (code, path) = (new_code(team, :owner), team.path_of("bo"))
+    (accepted, removal) =
+      simulate(only: [], () => tasks.all(() => use_code(bo, code), () => team.owner.delete(path)))
+    expect removal.status() == 204 and [404, 409].has(accepted.status())
+    expect team.owner.get("{team.path}/people").int_at("items.size") == 1
+  })
+}

@@ -59,8 +59,8 @@ fn confirm_password(
 }
 
 fn set_role(owner: Owner, edit tx: Tx, change: Confirmed<RoleChange>) {
-  tx.must_change(owner.set_role(change))
   invitations.cancel_all(owner, edit tx)
+  tx.must_change(owner.set_role(change))
   check_has_owner(owner, edit tx)
 }
 
@@ -70,8 +70,8 @@ fn remove_person(unlocked: UnlockedOwner, edit tx: Tx, id: Str) {
 
   // They may have made another in the meantime.
   pipeline_keys.revoke_all_made_by(edit tx, owner.team, id)
-  tx.must_change(owner.remove(id))
   invitations.cancel_all(owner, edit tx)
+  tx.must_change(owner.remove(id))
   check_has_owner(owner, edit tx)
 }
 

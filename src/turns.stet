@@ -1,6 +1,6 @@
 // Has each person's reads take turns, so that their slow searches can't hold all of the database's
-// connections. Writes only wait for their team's renames, since every other write is short, and
-// none should wait for a slow upload.
+// connections. Writes only wait for renames, since every other write is short, and none should
+// wait for a slow upload.
 import error
 import server/http
 import server/owned
@@ -41,8 +41,11 @@ pub InTurns is http.Order<Text> {
   }
 }
 
-// A large rename keeps its team locked for seconds. The team's other writes wait for it here, since
-// in the database each would hold a connection.
+// ## Writes
+// A large rename holds locks for seconds: its team's, its caller's and its idempotency key's.
+// Whatever needs one of those waits for it here, since in the database it would hold a connection.
+// A write takes its team's turn last, so that it never keeps one team waiting for another's rename.
+
 fn InTurns.run_write(
   self,
   edit arrived: http.Arrived<Text>,
@@ -57,15 +60,16 @@ fn InTurns.run_write(
 
   team = Text(in_path)
   access.refuse_outsider(caller, team)
-  is_rename = arrived.pattern(route) == "/teams/:team/releases/rename"
+
+  // Until it's read, a body takes none of the memory that all teams' bodies share.
+  between_renames(team, () => {})
   arrived.read_body(steps, @max_body)
   after_repeats(caller, idempotency_key(arrived), () => {
-    if is_rename {
-      return between_renames(team, () => arrived.run(steps, route))
+    if arrived.pattern(route) == "/teams/:team/releases/rename" {
+      as_rename(caller, team, () => arrived.run(steps, route))
+    } else {
+      between_renames(team, () => arrived.run(steps, route))
     }
-
-    between_renames(team, () => {})
-    arrived.run(steps, route)
   })
 }
 
@@ -82,8 +86,28 @@ fn after_repeats<R>(caller: Str, key: Text?, work: fn() -> R fails error.Error) 
     else fail error.new(429, "Another request with this key is still running.", code: "busy")
 }
 
+fn as_rename<R: Owned>(person: Str, team: Str, work: fn() -> R fails error.Error) -> R {
+  together("renames by {person}", () => alone("renames of {team}", work))
+}
+
+fn between_renames<R: Owned>(team: Str, work: fn() -> R fails error.Error) -> R {
+  together("renames of {team}", work)
+}
+
+// It's for ending someone's sessions, which has to wait for their writes. In the database, each
+// later write of theirs or their keys' would then wait too, in any team.
+pub fn between_renames_by<R: Owned>(person: Str, work: fn() -> R fails error.Error) -> R {
+  alone("renames by {person}", work)
+}
+
+// Any number of calls for one name run `together`, but none while one runs `alone`.
+fn together<R>(name: Str, work: fn() -> R fails error.Error) -> R { with_share(name, 1, work) }
+fn alone<R>(name: Str, work: fn() -> R fails error.Error) -> R { with_share(name, whole, work) }
+
+const whole = 1_000_000
+
 // Waits for as long as the request may take.
-fn between_renames<R>(team: Str, work: fn() -> R fails error.Error) -> R {
-  slots.run_when_free("renames of {team}", () => 1, forever, work)
+fn with_share<R>(name: Str, share: Size, work: fn() -> R fails error.Error) -> R {
+  slots.run_when_free_by_size(name, share, whole, forever, work)
     else fail error.new(429, "Your team is still renaming a release.", code: "busy")
 }

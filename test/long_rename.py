@@ -1,6 +1,7 @@
 #!/usr/bin/env python3
 # Who waits for a rename. Each one here is stuck on a locked window until the test lets it go, so a
 # request that's answered meanwhile hasn't waited for it.
+import concurrent.futures
 import contextlib
 import copy
 import http.client
@@ -9,6 +10,7 @@ import json
 import pathlib
 import re
 import select
+import threading
 import time
 
 from client import PASSWORD, PORT, Team, call, headers_for, send, sql, start, threshold, window
@@ -238,11 +240,46 @@ def renaming_owners_other_team():
             assert status_at_once(send(*request_for("PUT /teams/:team/thresholds", b, b))) == 204
         statuses = sorted(each.getresponse().status for each in sent)
         assert statuses == {
-            "POST /logout": [204] + [401] * (MANY - 1),
+            "POST /logout": [204] * MANY,
             "POST /password": [200] + [401] * (MANY - 1),
             "POST /teams": [201] * MANY,
             "POST /invitations/accept": [404] * MANY,
         }[route], (route, statuses)
+
+
+def rename_gets_a_turn_among_busy_pipelines():
+    team, done = new_team(), threading.Event()
+    assert team.store("HEAD", [window(0)])[0] == 201
+
+    def keep_storing():
+        while not done.is_set():
+            assert call(*new_batch(team, 20))[0] == 201
+
+    with concurrent.futures.ThreadPoolExecutor(MANY) as pool:
+        runs = [pool.submit(keep_storing) for _ in range(MANY)]
+        try:
+            time.sleep(0.3)
+            assert status_at_once(send(team.owner, "POST", f"{team.path}/releases/rename", RENAME)) == 200
+        finally:
+            done.set()
+    for run in runs:
+        run.result()
+
+
+def changes_to_people_who_share_a_team():
+    """Neither another team of the renaming owner's, nor another owner of the renaming team, waits."""
+    a, b, c = new_team(), new_team(), new_team()
+    add_owner(b, a.owner)
+    add_owner(a, c.owner)
+    [person] = [f"{b.path}/people/{each['id']}" for each in b.all("/people") if each["name"] == a.name]
+    keys = [call(a.owner, "POST", f"{b.path}/keys", WRITES["POST /teams/:team/keys"])[1] for _ in range(2)]
+    code = invite(a)
+    with renaming(a):
+        assert status_at_once(send(b.owner, "DELETE", f"{b.path}/keys/{keys[0]['id']}")) == 204
+        assert status_at_once(send(b.owner, "PUT", person, {"role": "engineer", "password": PASSWORD})) == 204
+        assert status_at_once(send(b.owner, "DELETE", person)) == 204
+        assert status_at_once(send(*request_for("POST /password", c, c))) == 200
+        assert status_at_once(send(b.owner, "POST", "/invitations/accept", code)) == 404
 
 
 check_that_no_write_is_left_out()
@@ -256,5 +293,7 @@ try:
     one_code_sent_many_times()
     only_the_rename_waits_in_the_database()
     renaming_owners_other_team()
+    rename_gets_a_turn_among_busy_pipelines()
+    changes_to_people_who_share_a_team()
 finally:
     server.kill()
