@@ -23,13 +23,18 @@ def server():
     wait_for_no_connections()
 
 
-def measure(team, path, **query):
-    """Returns how many rows a request reads, and its reply."""
+def rows_read_by(request):
+    """Returns how many rows a request reads, and its result."""
     before = int(sql(ROWS_READ))
     with server():
-        status, reply = team.get(path, **query)
+        result = request()
+    return int(sql(ROWS_READ)) - before, result
+
+
+def measure(team, path, **query):
+    rows, (status, reply) = rows_read_by(lambda: team.get(path, **query))
     assert status == 200, reply
-    return int(sql(ROWS_READ)) - before, reply
+    return rows, reply
 
 
 def store_run(team, release, first_minute, count=1000, service="checkout", **fields):
@@ -140,6 +145,35 @@ def verdict_in_an_archive_that_has_grown():
     assert rows <= 4 * 2000, rows
 
 
+def batch_of_20_metrics(number):
+    return [window(50 * number + i // 20, metric=f"metric {i % 20}") for i in range(1000)]
+
+
+def archive_with_a_new_service():
+    """Postgres has statistics on the team's ten releases of checkout, and none on cart."""
+    sql("truncate metric_window")
+    with server():
+        team = Team("backfill")
+        for number in range(20):
+            assert team.store(f"v{number // 2}", batch_of_20_metrics(number))[0] == 201
+        sql("analyze metric_window")
+        for number in range(3):
+            assert team.store("first", batch_of_20_metrics(number), "cart")[0] == 201
+    return team
+
+
+def check_refusal(team, service, release, windows, position):
+    rows, (status, reply) = rows_read_by(lambda: team.store(release, windows, service))
+    assert status == 409 and reply["message"].startswith(f"windows[{position}] "), reply
+    assert rows <= 4 * len(windows), (service, release, position, rows)
+
+
+def repeated_batch_of_a_new_service(team):
+    check_refusal(team, "cart", "first", batch_of_20_metrics(2), 0)
+    check_refusal(team, "cart", "first", batch_of_20_metrics(3)[:999] + batch_of_20_metrics(2)[:1], 999)
+    assert measure(team, "/windows/count", filter='service = "cart"')[1] == {"count": 3000}
+
+
 with server():
     sql("alter table metric_window set (autovacuum_enabled = false)")  # The tests say when to analyze.
 release_that_goes_back_on_trial()
@@ -149,3 +183,5 @@ search_by_id_for_another_teams_service(small_team)
 searches_cost_no_more_than_the_teams_own_windows(small_team)
 verdicts_cost_no_more_than_the_teams_own_windows(small_team)
 verdict_in_an_archive_that_has_grown()
+backfilling_team = archive_with_a_new_service()
+repeated_batch_of_a_new_service(backfilling_team)
