@@ -2,8 +2,10 @@
 # Counts the rows that Postgres reads to answer a request. Unlike a time, that's the same on any
 # machine, and a small archive shows what would take minutes in a large one.
 import contextlib
+import itertools
+import random
 
-from client import PORT, Team, sql, start, threshold, wait_for_no_connections, window
+from client import PORT, Team, send, sql, start, threshold, wait_for_no_connections, window
 
 ROWS_READ = """
     select seq_tup_read + (select sum(idx_tup_read) from pg_stat_user_indexes where relid = t.relid)
@@ -174,6 +176,28 @@ def repeated_batch_of_a_new_service(team):
     assert measure(team, "/windows/count", filter='service = "cart"')[1] == {"count": 3000}
 
 
+def writes_cost_no_more_than_their_own_windows(team):
+    """That's whatever Postgres knows of their names, and wherever a batch overlaps."""
+    rng, numbers = random.Random(1), itertools.count(100)
+    names = [("checkout", "v9"), ("checkout", "new"), ("cart", "first"), ("search", "v9")]
+    for _ in range(2):
+        for service, release in names:
+            stored = batch_of_20_metrics(next(numbers))
+            rows, (status, reply) = rows_read_by(lambda: team.store(release, stored, service))
+            assert status == 201 and rows <= 4 * 1000, (service, release, rows)
+            path = f"{team.path}/windows/{reply['ids'].pop()}"
+            rows, status = rows_read_by(lambda: send(team.owner, "DELETE", path).getresponse().status)
+            assert status == 204 and rows <= 4, (service, release, rows)
+
+            for overlaps_its_own_batch in [False, True]:
+                windows = batch_of_20_metrics(next(numbers))
+                positions = sorted(rng.sample(range(1, 1000), 3))
+                for position in positions:
+                    windows[position] = rng.choice(windows[:position] if overlaps_its_own_batch else stored[:-1])
+                check_refusal(team, service, release, windows, positions[0])
+        sql("analyze metric_window")
+
+
 with server():
     sql("alter table metric_window set (autovacuum_enabled = false)")  # The tests say when to analyze.
 release_that_goes_back_on_trial()
@@ -185,3 +209,4 @@ verdicts_cost_no_more_than_the_teams_own_windows(small_team)
 verdict_in_an_archive_that_has_grown()
 backfilling_team = archive_with_a_new_service()
 repeated_batch_of_a_new_service(backfilling_team)
+writes_cost_no_more_than_their_own_windows(backfilling_team)
