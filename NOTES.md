@@ -22,7 +22,7 @@
 16. On one copy of the server, a rename never makes another team wait, and an outsider's request never makes my team wait for one.
 
 ## Other rules
-- A window includes its start and not its end, so two may touch. An overlap gets 409 `overlap`, whatever the windows' kinds or mixes, and so does the same window sent again without an idempotency key.
+- A window includes its start and not its end, so two may touch. An overlap gets 409 `overlap`, whatever the windows' kinds or mixes, and so does the same window sent again without an idempotency key. The refusal names the batch's first overlapping window, and takes about as long as storing the batch would, however large the archive is.
 - A window starts in the years 1970 to 8999, to the microsecond, and lasts from a second to 366 days. It may be in the future.
 - A mix has up to 100 classes, whose percentages have up to two decimal places and add up to exactly 100. Mixes match only if every share is equal. Their order doesn't matter, and a class at 0 counts as absent.
 - A window has 1 to 100 named figures, each between -1e100 and 1e100. A batch's body may be up to 2 MB.

@@ -146,7 +146,7 @@ The proofs cover the server's own code, and not its SQL. So for every rule below
 - **The nearest baseline.** Of the windows that the database finds, the nearest such one is chosen, and the canary is unpaired exactly when there's none. Both comparison routes do this for every canary that they found, and keep their order. That the database finds the nearest is only tested.
 - **Differences.** Each figure of either window is reported once, in order of name. Its `change` is the canary's value minus the baseline's, and its `percent` is that as a share of the baseline's size. Both are null if one window lacks the figure. Otherwise, `percent` is only null if the baseline is zero or the result overflows. A rise is never shown as a fall or as a `change` of zero, and likewise for a fall.
 - **Mixes.** A mix keeps each class's share, and drops only classes with no traffic. Equal mixes are written with their shares in the same order, so that the database can match them.
-- **Storing.** Each window of a batch goes to the database once, as it was sent, with an end that fits its start and length. The pipeline only gets the ids, in order, if the database accepted the batch and the quota check passed for that many windows. The quota check itself is only tested.
+- **Storing.** A pipeline only gets its ids, in order, if each window of its batch went to the database once, as it was sent, with an end that fits its start and length. The database must also have accepted the batch, and the quota check passed for that many windows. The quota check itself is only tested. So is that a refusal names the first overlap, and leaves nothing stored.
 - **Judging a canary.** It's `unpaired`, `missing`, `breached` or `within` by the rules under "Gating a pipeline on the verdict". It's only `within` or `breached` if it has a baseline and both have the figure. It's never `breached` if the figure got no worse. The rule of a billionth is applied in floating point, to the `change` and `percent` that the comparison reports. That it lets a move of exactly the allowance through is only tested.
 - **Counting a canary.** It adds one to the right count of a threshold on its metric, and changes no other. The largest breach so far is kept, or the earliest if several tie.
 - **The verdict.** Each threshold's status follows from its counts, and the verdict follows from the statuses. A threshold only passes if it counted a canary as `within`, and would still pass if all those counted as `unpaired` or `missing` had breached. The route that puts these steps together is only tested: that it uses the thresholds that were set, counts every canary once with its own baseline, and replies with that verdict and the right `worst`.
@@ -164,5 +164,5 @@ The proofs cover the server's own code, and not its SQL. So for every rule below
 - **Against a plain list of people, codes and keys:** who gets into a team, and which codes are open, after random invitations, changes of role or password, removals and revocations.
 - **With random names and escapes:** that a search refuses each parameter that it doesn't know.
 - **That no reply depends on another team's windows or thresholds.** One scene is played with and without their windows, and then every route is tried and its replies compared byte for byte, including refusals and stores. Random requests are compared in the same way, apart from new ids and the date header. Only those cover thresholds and verdicts, since the scene has none. How long a reply takes does depend on other teams, and can hint at their names (see NOTES.md).
-- **On the built server,** by scripts that need `psql`: that a search, a page of comparisons or a verdict reads only a few times as many rows as its team has, even beside a much larger team; that one person's slow reads don't hold up other teams; that a verdict on 20,000 canaries takes under ten seconds; that a rename of 5,000 does too, and another copy never shows it half done; that on one copy, other teams are answered during a rename, whichever writes were sent before or during it, by whom, and under whichever idempotency key; that an outsider's 404 doesn't wait for a rename; that slow verdicts hold up no write, and aren't sent to a key that was revoked or a person who was removed meanwhile; and that busy keys can't hold up their revocation or their maker's removal, and store nothing after it.
+- **On the built server,** by scripts that need `psql`: that a search, a page of comparisons or a verdict reads only a few times as many rows as its team has, even beside a much larger team; that storing or refusing a batch reads only a few rows for each of its windows, whatever statistics Postgres has (slow/large_archive.py times that among 650,000, and is run by hand); that one person's slow reads don't hold up other teams; that a verdict on 20,000 canaries takes under ten seconds; that a rename of 5,000 does too, and another copy never shows it half done; that on one copy, other teams are answered during a rename, whichever writes were sent before or during it, by whom, and under whichever idempotency key; that an outsider's 404 doesn't wait for a rename; that slow verdicts hold up no write, and aren't sent to a key that was revoked or a person who was removed meanwhile; and that busy keys can't hold up their revocation or their maker's removal, and store nothing after it.
 - **By examples and simulations:** that every route keeps roles apart; that a batch is stored whole and once, through crashes and races; that a release is renamed whole, and that a person and their keys go together, through those too; that a list of thresholds is checked, and replaced whole; that a verdict is of one moment, while others set thresholds, store and delete; that a code that's made as its maker's password changes is refused or canceled; the upgrade of old keys; and names, accounts, invitations and keys.

@@ -46,14 +46,16 @@ data Batch is Json { service: NewName, release: NewName, windows: NewWindows }
 data Stored is Json { ids: List<Id<Windows>> }
 
 fn store(pipeline: Pipeline, edit tx: Tx, batch: Batch) -> Created<Stored> {
-  // The database is handed the batch's windows, each once and as it was sent.
+  // The database is first handed the batch's windows, each once and as it was sent.
   claim before Tx.insert_all<Windows, sql.OneOwner, Window>(_, _, windows, _) {
-    windows.size == batch.windows.size
-      and every at, new in batch.windows { is_as_sent(windows[at], batch, new) }
+    if Tx.savepoint never failed {
+      windows.size == batch.windows.size
+        and every at, new in batch.windows { is_as_sent(windows[at], batch, new) }
+    }
   }
 
   // A pipeline is only told that they're stored if the database took them and the quota had room.
-  claim Tx.insert_all.calls.size <= 1
+  claim if succeeds { Tx.insert_all.calls.size == 1 }
   claim if succeeds {
     Tx.savepoint never failed
       and any Tx.insert_all<Windows, sql.OneOwner, Window>(_, _, windows, _) returned _ {
@@ -68,9 +70,8 @@ fn store(pipeline: Pipeline, edit tx: Tx, batch: Batch) -> Created<Stored> {
   // A serial id would tell a team how many windows the others have stored.
   windows = batch.windows.map(new => batch.window(new, uuid.v4(Random.bytes(16))))
 
-  _ = tx.savepoint(nested => nested.insert_all(pipeline.windows(), windows)) catch e {
-    if e.cause is not :duplicate("windows_never_overlap") { fail e }
-    position = first_overlap(pipeline, edit tx, batch, windows)
+  if not try_insert(pipeline, edit tx, windows) {
+    position = first_overlap(pipeline, edit tx, windows)
     fail error.conflict(
       "windows[{position}] overlaps another window of its release and metric.",
       code: "overlap",
@@ -116,26 +117,32 @@ spec fn is_as_sent(stored: Window, batch: Batch, sent: NewWindow) -> Bool {
     and identical(stored.figures.value, sent.figures)
 }
 
+// Inserts all of the windows, or none if one of them overlaps another.
+fn try_insert(pipeline: Pipeline, edit tx: Tx, windows: [Window]) -> Bool {
+  _ = tx.savepoint(nested => nested.insert_all(pipeline.windows(), windows)) catch e {
+    if e.cause is not :duplicate("windows_never_overlap") { fail e }
+    return false
+  }
+
+  true
+}
+
 // Returns the position of the first window that overlaps a stored one, or an earlier one in its
 // batch. The team is locked, so whatever the constraint found is still there.
-fn first_overlap(pipeline: Pipeline, edit tx: Tx, batch: Batch, windows: [Window]) -> Int {
-  metrics = windows.map(each => copy each.metric)
-  (starts, ends) = (windows.map(each => each.starts_at), windows.map(each => each.ends_at))
-  tx.one<Int>("""
-    with batch as (
-      select metric, tstzrange(starts_at, ends_at) as span, number
-      from unnest({metrics}::text[], {starts}::timestamptz[], {ends}::timestamptz[])
-        with ordinality as given (metric, starts_at, ends_at, number))
-    select sent.number - 1 from batch sent
-    where exists (
-        select 1 from batch earlier
-        where earlier.number < sent.number and earlier.metric = sent.metric and earlier.span && sent.span)
-      or exists (
-        select 1 from {pipeline.windows()}
-        where metric_window.service = {batch.service} and metric_window.release = {batch.release}
-          and metric_window.metric = sent.metric
-          and tstzrange(metric_window.starts_at, metric_window.ends_at) && sent.span)
-    order by sent.number limit 1
-    """)
-    else panic("the constraint found an overlap")
+//
+// It finds it by inserting those before it, half of the rest at a time, so the transaction has to
+// fail afterward. A query could be planned from old statistics, and read the whole release for each
+// window, but the constraint always uses its own index.
+fn first_overlap(pipeline: Pipeline, edit tx: Tx, windows: [Window]) -> Int {
+  var first: Size = 0, end = windows.size
+  while end - first > 1 {
+    middle = (first + end) / 2
+    if try_insert(pipeline, edit tx, windows[first..middle]) {
+      first = middle
+    } else {
+      end = middle
+    }
+  }
+
+  first
 }
