@@ -62,7 +62,7 @@ if [ "$verdict" != pass ]; then
 fi
 ```
 
-`since` is optional. It leaves out canaries that start before it, so that a second trial is judged alone, and never limits their baselines.
+`since` is optional. It leaves out canaries that start before it, so that a second trial is judged alone, and never limits their baselines. A canary with a mistyped future year counts in every later trial of its release, and can pass one that stored nothing.
 
 | A threshold's field | What it says |
 |-|-|
@@ -136,7 +136,7 @@ A search takes a `filter`, such as `metric in ("errors", "latency_ms") and start
 
 `GET /windows`, `GET /windows/count` and `GET /comparisons` take only `filter`, `sort`, `limit` and `after`, and the count ignores the last two. Any other parameter, even an empty one, gets 400 with a message that names it. So to find one service, write `filter=service = "checkout"`, and not `service=checkout`. `GET /thresholds` and `GET /verdict` also name any parameter that's missing, malformed or unknown.
 
-A list has up to 100 `items`, or fewer if you pass a `limit`. Pass its `next` as `after` to get the following page. An error has an `error` code and a `message`. To retry a batch safely, send the same `Idempotency-Key` header within a day.
+A list has up to 100 `items`, or fewer if you pass a `limit`. Pass its `next` as `after` to get the following page. An error has an `error` code and a `message`. To retry a batch safely, send the same `Idempotency-Key` header within a day. It's only recognized if the same pipeline key sends it.
 
 ## What's proved, and what's tested
 The proofs cover the server's own code, and not its SQL. So for every rule below, it's only tested that the database finds or changes the right rows. Reading requests and writing the JSON of replies are only tested too.
