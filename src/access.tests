@@ -2,7 +2,7 @@ import json
 import server/access_test { Customer }
 import server/scenarios
 import server/test_db
-import ./accounts { password_of, sign_up }
+import ./helpers/people { password_of, sign_up }
 import ./main { with_server }
 import ./renaming { rename }
 import ./searching { get }

@@ -1,25 +1,9 @@
 import tasks
 import server/scenarios { Reply, TestClient, anonymous, as_user, wait }
+import ./helpers/people { password_of, request_new_password, sign_up, try_login }
 import ./main { with_server }
 
 with scenarios
-
-pub fn password_of(name: Str) -> Text { "{name}-password" }
-
-pub fn sign_up(name: Str) -> TestClient {
-  as_user(name)
-    .with_login(anonymous().post("/join", "name={name}&password={password_of(name)}", :form))
-}
-
-pub fn account_id(name: Str) -> Text { try_login(name, password_of(name)).text_at("id") }
-
-pub fn request_new_password(person: TestClient, current: Str, new: Str) -> Reply {
-  person.post("/password", "password={current}&new_password={new}", :form)
-}
-
-fn try_login(name: Str, password: Str) -> Reply {
-  anonymous().post("/login", "name={name}&password={password}", :form)
-}
 
 test "logging in takes the password, and logging out ends only that session" {
   with_server(() => {

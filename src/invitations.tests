@@ -1,19 +1,9 @@
 import tasks
 import server/scenarios { Reply, TestClient, day, move_clock }
-import ./access { Role }
-import ./accounts { sign_up }
+import ./helpers/people { TestTeam, new_code, sign_up, start_team, use_code }
 import ./main { with_server }
-import ./teams { TestTeam, grant_by, start_team }
 
 with scenarios
-
-pub fn new_code(team: TestTeam, role: Role = :engineer) -> Text {
-  team.owner.post("{team.path}/invitations", grant_by(team.owner.name, role)).text_at("code")
-}
-
-pub fn use_code(person: TestClient, code: Str) -> Reply {
-  person.post("/invitations/accept", json.object().put("code", code).finish())
-}
 
 test "when two people use one code at once, one gets in" {
   with_server(() => {

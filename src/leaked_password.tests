@@ -1,12 +1,12 @@
 // What's left of a team's invitations once one of its people has changed their password.
-import json
 import tasks
 import server/scenarios { as_user }
-import ./accounts { password_of, request_new_password, sign_up }
-import ./invitations { new_code, use_code }
+import ./helpers/people {
+  TestTeam, grant, new_code, password_of, request_new_password, sign_up, start_team,
+  team_started_by, use_code,
+}
 import ./main { with_server }
 import ./storing { Sample, start_archive }
-import ./teams { TestTeam, grant_by, start_team, team_started_by }
 
 with scenarios
 
@@ -26,8 +26,7 @@ test "a new password cancels the codes of every team that the person owns, and l
     expect ann.get("{second.path}/people").int_at("items.size") == 1
     expect archive.store("v1", [Sample {}]).status() == 201
 
-    grant = json.object().put("role", "engineer").put("password", new_password).finish()
-    code = ann.post("{first.path}/invitations", grant).text_at("code")
+    code = ann.post("{first.path}/invitations", grant(:engineer, new_password)).text_at("code")
     expect use_code(sign_up("cy"), code).status() == 200
   })
 }
@@ -53,7 +52,7 @@ test "a code that's made as the password changes is either refused or canceled" 
     (made, changed) = simulate(
       only: [],
       () => tasks.all(
-        () => team.owner.post("{team.path}/invitations", grant_by("ann", :owner)),
+        () => team.owner.post("{team.path}/invitations", grant(:owner, password_of("ann"))),
         () => request_new_password(team.owner, password_of("ann"), new_password),
       ),
     )

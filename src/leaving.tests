@@ -4,14 +4,14 @@ import tasks
 import server/db { Schema }
 import server/scenarios { Reply, as_user }
 import server/test_db
-import ./accounts { account_id, password_of, sign_up }
 import ./database { Migrations }
-import ./invitations { new_code, use_code }
+import ./helpers/people {
+  TestTeam, account_id, new_code, new_pipeline, password_of, request_key, sign_up, use_code,
+  with_key,
+}
 import ./main { with_server }
-import ./pipeline_keys { new_pipeline, request_key, with_key }
 import ./searching { get }
 import ./storing { Archive, Sample, start_archive }
-import ./teams { TestTeam }
 
 with scenarios
 

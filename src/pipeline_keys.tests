@@ -1,22 +1,8 @@
 import server/scenarios { Reply, TestClient, as_user }
-import ./accounts { password_of }
+import ./helpers/people { grant, password_of, request_key, start_team, with_key }
 import ./main { with_server }
-import ./teams { TestTeam, grant_by, start_team }
 
 with scenarios
-
-pub fn request_key(team: TestTeam, client: TestClient, password: Str) -> Reply {
-  body = json.object().put("label", "{client.name}'s pipeline").put("password", password).finish()
-  client.post("{team.path}/keys", body)
-}
-
-pub fn with_key(made: Reply) -> TestClient {
-  as_user("pipeline").with_header("authorization", "Bearer {made.text_at("key")}")
-}
-
-pub fn new_pipeline(team: TestTeam) -> TestClient {
-  with_key(request_key(team, team.owner, password_of(team.owner.name)))
-}
 
 test "making a key takes an owner and their password" {
   with_server(() => {
@@ -48,7 +34,7 @@ test "a key isn't a person, and a person can't be a pipeline" {
     expect team.owner.get("{team.path}/people").int_at("items.size") == 1
 
     seat = "{team.path}/people/key:{made.text_at("id")}"
-    expect team.owner.put(seat, grant_by("ann", :owner)).status() == 404
+    expect team.owner.put(seat, grant(:owner, password_of("ann"))).status() == 404
     expect team.set_role("ann", :pipeline).status() == 400
   })
 }

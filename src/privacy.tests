@@ -4,6 +4,7 @@ import json
 import random
 import server/scenarios { Reply }
 import server/two_worlds
+import ./helpers/people { grant, password_of }
 import ./main { with_server, with_settings }
 import ./model { Kept, fill, pick, random_batch, send, with_ids }
 import ./renaming { rename }
@@ -11,7 +12,6 @@ import ./search_model { RandomSearch }
 import ./searching { get }
 import ./setting { p99_threshold, set_list }
 import ./storing { Archive, Sample, start_archive }
-import ./teams { grant_by }
 import ./verdicts { ask }
 
 with scenarios
@@ -53,8 +53,8 @@ test "no route, refusal or reply to a store tells an outsider that a team has wi
       // two_worlds can't make up arguments for these.
       for outsider in outsiders {
         _ = outsider.delete("{ours.team.path}/people/nobody")
-        _ = outsider.put("{ours.team.path}/people/nobody", grant_by("ann", :engineer))
-        _ = outsider.post("{ours.team.path}/invitations", grant_by("ann", :engineer))
+        _ = outsider.put("{ours.team.path}/people/nobody", grant(:engineer, password_of("ann")))
+        _ = outsider.post("{ours.team.path}/invitations", grant(:engineer, password_of("ann")))
         _ = outsider.post(
           "/password",
           "password=a-wrong-password&new_password=a-better-password",

@@ -1,7 +1,7 @@
 import random { Rng }
 import server/scenarios { Reply, anonymous, kill, start }
 import server/test_db
-import ./accounts { sign_up }
+import ./helpers/people { sign_up }
 import ./main { with_server }
 import ./model { pick }
 import ./storing { Archive, Sample, start_archive }

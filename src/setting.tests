@@ -1,6 +1,6 @@
 import tasks
 import server/scenarios { Reply, anonymous, kill, start }
-import ./accounts { sign_up }
+import ./helpers/people { sign_up }
 import ./main { with_server }
 import ./storing { Archive, start_archive }
 

@@ -1,22 +1,13 @@
 // What someone can do with an owner's session, if they don't have the password.
-import json
 import tasks
 import server/scenarios { Reply }
 import server/test_db
 import ./access { Role }
-import ./accounts { password_of, sign_up }
-import ./invitations { new_code, use_code }
+import ./helpers/people { TestTeam, grant, new_code, password_of, request_key, sign_up, use_code }
 import ./leaving { ann_and_bob }
 import ./main { with_server }
-import ./pipeline_keys { request_key }
-import ./teams { TestTeam }
 
 with scenarios
-
-fn grant(role: Role, password: Str?) -> Text {
-  body = json.object().put("role", role)
-  if password is some(given) { body.put("password", given).finish() } else { body.finish() }
-}
 
 fn lacks_password(reply: Reply) -> Bool {
   reply.status() == 400 and reply.text_at("field") == "password"

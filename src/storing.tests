@@ -2,10 +2,8 @@ import tasks
 import time
 import server/scenarios { Reply, TestClient }
 import server/test_db
-import ./accounts { password_of }
+import ./helpers/people { TestTeam, new_pipeline, password_of, request_key, start_team, with_key }
 import ./main { with_server }
-import ./pipeline_keys { new_pipeline, request_key, with_key }
-import ./teams { TestTeam, start_team }
 
 with scenarios
 

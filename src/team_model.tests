@@ -7,13 +7,12 @@ import server/api_keys_sql { Key }
 import server/db { Page }
 import server/scenarios { TestClient, as_user }
 import ./access { Role }
-import ./accounts { account_id, password_of, request_new_password, sign_up }
-import ./invitations { new_code, use_code }
+import ./helpers/people {
+  TestTeam, new_code, password_of, request_key, request_new_password, sign_up, use_code, with_key,
+}
 import ./main { with_server }
 import ./model { pick }
-import ./pipeline_keys { request_key, with_key }
 import ./storing { Archive, Sample }
-import ./teams { TestTeam }
 
 with scenarios
 

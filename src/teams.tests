@@ -1,38 +1,10 @@
 import tasks
 import server/scenarios { Reply, TestClient, anonymous }
 import ./access { Role }
-import ./accounts { account_id, password_of, sign_up }
-import ./invitations { new_code, use_code }
+import ./helpers/people { grant, password_of, sign_up, start_team }
 import ./main { with_server }
 
 with scenarios
-
-pub data TestTeam { path: Text, owner: TestClient }
-
-// Signs up someone who has this name, and has them start a team.
-pub fn start_team(name: Str) -> TestTeam { team_started_by(sign_up(name)) }
-
-pub fn team_started_by(owner: TestClient) -> TestTeam {
-  id = owner.post("/teams", "\{\"name\":\"{owner.name}'s team\"}").text_at("id")
-  TestTeam { path: "/teams/{id}", owner }
-}
-
-pub fn TestTeam.path_of(self, name: Str) -> Text { "{@path}/people/{account_id(name)}" }
-
-pub fn TestTeam.add_person(self, name: Str, role: Role) -> TestClient {
-  person = sign_up(name)
-  expect use_code(person, new_code(self, role)).status() == 200
-  person
-}
-
-// Returns the body that this person sends to give someone a role.
-pub fn grant_by(name: Str, role: Role) -> Text {
-  json.object().put("role", role).put("password", password_of(name)).finish()
-}
-
-pub fn TestTeam.set_role(self, name: Str, role: Role) -> Reply {
-  @owner.put(@path_of(name), grant_by(@owner.name, role))
-}
 
 test "anyone who has joined can start a team, under any name" {
   with_server(() => {
@@ -62,14 +34,15 @@ test "only an owner changes who is in the team" {
   with_server(() => {
     team = start_team("ann")
     bo = team.add_person("bo", :engineer)
-    expect bo.put(team.path_of("bo"), grant_by("bo", :owner)).status() == 403
+    expect bo.put(team.path_of("bo"), grant(:owner, password_of("bo"))).status() == 403
     expect bo.delete(team.path_of("ann")).status() == 403
-    expect sign_up("cy").put(team.path_of("cy"), grant_by("cy", :owner)).status() == 404
-    expect team.owner.put("{team.path}/people/nobody", grant_by("ann", :owner)).status() == 404
+    expect sign_up("cy").put(team.path_of("cy"), grant(:owner, password_of("cy"))).status() == 404
+    expect team.owner.put("{team.path}/people/nobody", grant(:owner, password_of("ann"))).status()
+      == 404
     expect team.set_role("cy", :owner).status() == 404
     expect team.owner.delete(team.path_of("cy")).status() == 404
 
-    expect bo.post("{team.path}/invitations", grant_by("bo", :owner)).status() == 403
+    expect bo.post("{team.path}/invitations", grant(:owner, password_of("bo"))).status() == 403
     expect team.set_role("bo", :owner).status() == 204
     expect bo.delete(team.path_of("ann")).status() == 204
   })

@@ -1,6 +1,6 @@
 import tasks
 import server/scenarios { Reply, anonymous }
-import ./accounts { sign_up }
+import ./helpers/people { sign_up }
 import ./leaving { ann_and_bob }
 import ./main { with_server }
 import ./setting { names_parameter, p99_threshold, p99_with, set_list }
