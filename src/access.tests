@@ -2,13 +2,9 @@ import json
 import server/access_test { Customer }
 import server/scenarios
 import server/test_db
+import ./helpers/archives { Archive, Sample, ask, get, p99_with, rename, set_list, start_archive }
 import ./helpers/people { password_of, sign_up }
 import ./main { with_server }
-import ./renaming { rename }
-import ./searching { get }
-import ./setting { p99_with, set_list }
-import ./storing { Archive, Sample, start_archive }
-import ./verdicts { ask }
 
 with scenarios
 

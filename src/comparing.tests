@@ -1,7 +1,6 @@
 import server/scenarios { Reply }
+import ./helpers/archives { Archive, Sample, get, start_archive }
 import ./main { with_server }
-import ./searching { get }
-import ./storing { Archive, Sample, start_archive }
 
 with scenarios
 

@@ -1,12 +1,12 @@
 // What's left of a team's invitations once one of its people has changed their password.
 import tasks
 import server/scenarios { as_user }
+import ./helpers/archives { Sample, start_archive }
 import ./helpers/people {
   TestTeam, grant, new_code, password_of, request_new_password, sign_up, start_team,
   team_started_by, use_code,
 }
 import ./main { with_server }
-import ./storing { Sample, start_archive }
 
 with scenarios
 

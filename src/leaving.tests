@@ -5,22 +5,14 @@ import server/db { Schema }
 import server/scenarios { Reply, as_user }
 import server/test_db
 import ./database { Migrations }
+import ./helpers/archives { Archive, Sample, ann_and_bob, get }
 import ./helpers/people {
   TestTeam, account_id, new_code, new_pipeline, password_of, request_key, sign_up, use_code,
   with_key,
 }
 import ./main { with_server }
-import ./searching { get }
-import ./storing { Archive, Sample, start_archive }
 
 with scenarios
-
-// Returns one team as each of its two owners has it, with a key that they made.
-pub fn ann_and_bob() -> (Archive, Archive) {
-  ann = start_archive("ann")
-  team = TestTeam { path: ann.team.path, owner: ann.team.add_person("bob", :owner) }
-  (ann, Archive { pipeline: new_pipeline(team), team })
-}
 
 fn is_bad_key(reply: Reply) -> Bool {
   reply.status() == 401 and reply.text_at("error") == "bad_key"

@@ -5,10 +5,8 @@ import json { Json }
 import random { Rng }
 import time
 import server/scenarios { Reply }
+import ./helpers/archives { Archive, get, rename, start_archive }
 import ./main { with_settings }
-import ./renaming { rename }
-import ./searching { get }
-import ./storing { Archive, start_archive }
 
 with scenarios
 

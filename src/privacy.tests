@@ -4,15 +4,13 @@ import json
 import random
 import server/scenarios { Reply }
 import server/two_worlds
+import ./helpers/archives {
+  Archive, Sample, ask, get, p99_threshold, rename, set_list, start_archive,
+}
 import ./helpers/people { grant, password_of }
 import ./main { with_server, with_settings }
 import ./model { Kept, fill, pick, random_batch, send, with_ids }
-import ./renaming { rename }
 import ./search_model { RandomSearch }
-import ./searching { get }
-import ./setting { p99_threshold, set_list }
-import ./storing { Archive, Sample, start_archive }
-import ./verdicts { ask }
 
 with scenarios
 

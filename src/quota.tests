@@ -1,7 +1,7 @@
 import tasks
 import server/scenarios
+import ./helpers/archives { Sample, start_archive }
 import ./main { with_settings }
-import ./storing { Sample, start_archive }
 
 with scenarios
 

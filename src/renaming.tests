@@ -1,21 +1,11 @@
 import tasks
 import server/scenarios { Reply, TestClient, anonymous }
+import ./helpers/archives {
+  Archive, Sample, ask, get, nine, rename, start_archive, summary, with_baselines, worst,
+}
 import ./main { with_server, with_settings }
-import ./searching { get }
-import ./setting { p99_threshold, set_list }
-import ./storing { Archive, Sample, start_archive }
-import ./verdicts { ask, nine, summary, worst }
 
 with scenarios
-
-pub fn rename(archive: Archive, from: Str, to: Str, service: Str = "checkout") -> Reply {
-  body = json.object().put("service", service).put("from", from).put("to", to).finish()
-  archive.send_rename(archive.team.owner, body)
-}
-
-fn Archive.send_rename(self, caller: TestClient, body: Str) -> Reply {
-  caller.post("{@team.path}/releases/rename", body)
-}
 
 const head_to_v2 = `{"service":"checkout","from":"HEAD","to":"v2"}`
 
@@ -28,13 +18,6 @@ fn canary(minute: Int, p99: Int = 200) -> Sample {
   Sample { ..baseline(minute, p99), kind: :canary }
 }
 
-fn with_v1(name: Str) -> Archive {
-  archive = start_archive(name)
-  expect archive.store("v1", [baseline(0)]).status() == 201
-  expect set_list(archive, [p99_threshold]).status() == 204
-  archive
-}
-
 fn Archive.count(self, release: Str) -> Int {
   get(self, "/windows/count", "release = \"{release}\"").int_at("count")
 }
@@ -43,7 +26,7 @@ fn Archive.all_windows(self) -> Text { get(self, "/windows").json_at("items") }
 
 test "a renamed release's windows keep all but their release, and count toward its verdict" {
   with_server(() => {
-    archive = with_v1("ann")
+    archive = with_baselines("ann", [baseline(0)])
     stored = archive.store("HEAD", [canary(10, p99: 205), canary(20, p99: 210)])
     paths: List<Text> = [0, 1].map(at => "/windows/{stored.text_at("ids.{at}")}")
     wanted = paths.map(path => get(archive, path).body.replace(`"HEAD"`, `"v2"`))
@@ -61,7 +44,7 @@ test "a renamed release's windows keep all but their release, and count toward i
 
 test "renamed canaries join those that the release already has, and can fail it" {
   with_server(() => {
-    archive = with_v1("ann")
+    archive = with_baselines("ann", [baseline(0)])
     breach = archive.store("HEAD", [canary(10, p99: 260)]).text_at("ids.0")
     _ = archive.store("v2", [canary(30, p99: 205)])
     expect summary(ask(archive)) == "pass; pass within 1"
@@ -74,7 +57,7 @@ test "renamed canaries join those that the release already has, and can fail it"
 
 test "a baseline that's renamed into a canary's own release is no longer its baseline" {
   with_server(() => {
-    archive = with_v1("ann")
+    archive = with_baselines("ann", [baseline(0)])
     _ = archive.store("HEAD", [baseline(10, p99: 300)])
     id = archive.store("v2", [canary(30, p99: 300)]).text_at("ids.0")
     before = get(archive, "/windows/{id}/comparison")
@@ -89,7 +72,7 @@ test "a baseline that's renamed into a canary's own release is no longer its bas
 
 test "a rename takes every kind and metric, and leaves other services and teams alone" {
   with_server(() => {
-    (ours, theirs) = (with_v1("ann"), start_archive("bo"))
+    (ours, theirs) = (with_baselines("ann", [baseline(0)]), start_archive("bo"))
     _ = ours.store("HEAD", [canary(10), Sample { ..baseline(30), metric: "errors" }])
     id = ours.store("HEAD", [canary(10)], service: "search").text_at("ids.0")
     for release in ["HEAD", "v7"] { expect theirs.store(release, [canary(10)]).status() == 201 }
@@ -103,7 +86,7 @@ test "a rename takes every kind and metric, and leaves other services and teams 
 
 test "only the team's owner renames, and only with three good names" {
   with_server(() => {
-    archive = with_v1("ann")
+    archive = with_baselines("ann", [baseline(0)])
     _ = archive.store("HEAD", [canary(10)])
     before = archive.all_windows()
     for (caller, status) in [
@@ -144,7 +127,7 @@ test "only the team's owner renames, and only with three good names" {
 
 test "the old name isn't remembered" {
   with_server(() => {
-    archive = with_v1("ann")
+    archive = with_baselines("ann", [baseline(0)])
     _ = archive.store("HEAD", [canary(10)])
     expect rename(archive, "HEAD", "v2").status() == 200
     expect archive.store("HEAD", [canary(60)]).status() == 201
@@ -154,7 +137,7 @@ test "the old name isn't remembered" {
 
 test "a rename that would make two windows overlap is refused whole, until one is deleted" {
   with_server(() => {
-    archive = with_v1("ann")
+    archive = with_baselines("ann", [baseline(0)])
     _ = archive.store("HEAD", [canary(10), canary(20), canary(30)])
 
     // These only touch them, or are of another metric.
@@ -172,7 +155,7 @@ test "a rename that would make two windows overlap is refused whole, until one i
 
 test "a rename needs no room in the quota, and frees none" {
   with_settings(["MAX_WINDOWS_PER_TEAM=3"], () => {
-    archive = with_v1("ann")
+    archive = with_baselines("ann", [baseline(0)])
     _ = archive.store("HEAD", [canary(10)])
     expect rename(archive, "HEAD", "v2").status() == 200
     expect archive.store("v2", [canary(20)]).status() == 201
@@ -184,7 +167,7 @@ test "a rename needs no room in the quota, and frees none" {
 test "whatever fails, a release is renamed whole, and a retry doesn't rename it again" {
   set_time_limit(5m)
   with_server(() => {
-    archive = with_v1("ann")
+    archive = with_baselines("ann", [baseline(0)])
     _ = archive.store("HEAD", [canary(10), baseline(20)])
     before = archive.all_windows()
     after = before.replace(`"HEAD"`, `"v2"`)
@@ -203,7 +186,7 @@ test "whatever fails, a release is renamed whole, and a retry doesn't rename it 
 
 test "a batch that's retried under its key after a rename isn't stored twice" {
   with_server(() => {
-    var archive = with_v1("ann")
+    var archive = with_baselines("ann", [baseline(0)])
     archive.pipeline = archive.pipeline.with_header("idempotency-key", "run-17")
     first = archive.store("HEAD", [canary(10)])
     expect rename(archive, "HEAD", "v2").status() == 200
@@ -215,7 +198,7 @@ test "a batch that's retried under its key after a rename isn't stored twice" {
 test "no reply shows a rename half done, and a batch is wholly before it or after it" {
   set_time_limit(5m)
   with_server(() => {
-    archive = with_v1("ann")
+    archive = with_baselines("ann", [baseline(0)])
     _ = archive.store("HEAD", [canary(10), canary(20), baseline(30)])
     ((reply, stored), (verdict, page)) = simulate(
       only: [],
@@ -239,7 +222,7 @@ test "no reply shows a rename half done, and a batch is wholly before it or afte
 test "of two renames and a batch that would overlap, sent at once, one is accepted" {
   set_time_limit(5m)
   with_server(() => {
-    archive = with_v1("ann")
+    archive = with_baselines("ann", [baseline(0)])
     for at in 0..2 {
       _ = archive.store("try{at}", [canary(10 + at), canary(100 * (at + 1))])
     }

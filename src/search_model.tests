@@ -2,10 +2,9 @@
 // are written from README.md and NOTES.md, and call nothing of the server's or its libraries'.
 import random { Rng }
 import server/scenarios
+import ./helpers/archives { get, start_archive }
 import ./main { with_server }
 import ./model { Kept, expect_pages, fill, pick, report_on }
-import ./searching { get }
-import ./storing { start_archive }
 
 with scenarios
 

@@ -1,18 +1,12 @@
 import random { Rng }
 import server/scenarios { Reply, anonymous, kill, start }
 import server/test_db
+import ./helpers/archives { Archive, Sample, get, start_archive }
 import ./helpers/people { sign_up }
 import ./main { with_server }
 import ./model { pick }
-import ./storing { Archive, Sample, start_archive }
 
 with scenarios
-
-// Sends a GET as the team's owner, to a path inside the team.
-pub fn get(archive: Archive, path: Str, filter: Str = "", sort: Str = "", more: Str = "") -> Reply {
-  query: Text = "filter={filter.percent_encode()}&sort={sort.percent_encode()}{more}"
-  archive.team.owner.get("{archive.team.path}{path}?{query}")
-}
 
 // Follows the pages, two windows at a time, and describes each window.
 fn found(archive: Archive, filter: Str, sort: Str = "") -> List<Text> {

@@ -1,23 +1,12 @@
 import tasks
 import server/scenarios { Reply, anonymous, kill, start }
+import ./helpers/archives {
+  Archive, names_parameter, p99_threshold, p99_with, set_list, start_archive,
+}
 import ./helpers/people { sign_up }
 import ./main { with_server }
-import ./storing { Archive, start_archive }
 
 with scenarios
-
-pub const p99_threshold =
-  `{"metric":"latency","figure":"p99","worse":"higher","allowed_percent":10}`
-
-// Returns the p99 threshold with more fields, such as `"tolerated":1`.
-pub fn p99_with(fields: Str) -> Text { p99_threshold.replace("}", ",{fields}}") }
-
-pub fn set_list(archive: Archive, thresholds: [Str], service: Str = "checkout") -> Reply {
-  archive.team.owner.put(
-    "{archive.team.path}/thresholds",
-    "\{\"service\":\"{service}\",\"thresholds\":[{thresholds.join(",")}]}",
-  )
-}
 
 fn Archive.thresholds(self, query: Str = "service=checkout") -> Reply {
   @team.owner.get("{@team.path}/thresholds?{query}")
@@ -104,10 +93,6 @@ test "of several lists that are set at once, one is kept whole" {
     expect statuses == [204, 204, 204]
     expect archive.thresholds().int_at("thresholds.size") is 1..=3
   })
-}
-
-pub fn names_parameter(reply: Reply, name: Str) -> Bool {
-  reply.status() == 400 and reply.text_at("message").starts_with("{name}: ")
 }
 
 test "a request for thresholds names a parameter that's missing, malformed or unknown" {

@@ -3,8 +3,8 @@ import tasks
 import server/scenarios { Reply }
 import server/test_db
 import ./access { Role }
+import ./helpers/archives { ann_and_bob }
 import ./helpers/people { TestTeam, grant, new_code, password_of, request_key, sign_up, use_code }
-import ./leaving { ann_and_bob }
 import ./main { with_server }
 
 with scenarios

@@ -1,46 +1,11 @@
 import tasks
-import time
 import server/scenarios { Reply, TestClient }
 import server/test_db
-import ./helpers/people { TestTeam, new_pipeline, password_of, request_key, start_team, with_key }
+import ./helpers/archives { Archive, Sample, start_archive }
+import ./helpers/people { password_of, request_key, start_team, with_key }
 import ./main { with_server }
 
 with scenarios
-
-// A window for a test to send, which starts `minute` minutes into 2027.
-pub data Sample {
-  minute: Int = 0,
-  minutes: Int = 10,
-  kind: Kind = :baseline,
-  metric: Text = "latency",
-  mix: Text = `{"read":80,"write":20}`,
-  figures: Text = `{"mean":100}`,
-}
-
-fn Sample.json(self) -> Text {
-  start = (time.parse("2027-01-01T00:00:00Z") else panic("that's a time")) + 1m * @minute
-  """
-    \{"metric":"{@metric}","kind":"{@kind}","starts_at":"{start}","length_seconds":{@minutes * 60},
-    "mix":{@mix},"figures":{@figures}}
-    """
-}
-
-fn batch_json(service: Str, release: Str, samples: [Sample]) -> Text {
-  windows = samples.map(sample => sample.json()).join(",")
-  "\{\"service\":\"{service}\",\"release\":\"{release}\",\"windows\":[{windows}]}"
-}
-
-// A team that has a pipeline.
-pub data Archive { team: TestTeam, pipeline: TestClient }
-
-pub fn start_archive(name: Str) -> Archive {
-  team = start_team(name)
-  Archive { pipeline: new_pipeline(team), team }
-}
-
-pub fn Archive.store(self, release: Str, samples: [Sample], service: Str = "checkout") -> Reply {
-  @pipeline.post("{@team.path}/windows", batch_json(service, release, samples))
-}
 
 fn stored_count() -> Int { test_db.rows("select id from metric_window").size }
 

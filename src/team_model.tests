@@ -7,12 +7,12 @@ import server/api_keys_sql { Key }
 import server/db { Page }
 import server/scenarios { TestClient, as_user }
 import ./access { Role }
+import ./helpers/archives { Archive, Sample }
 import ./helpers/people {
   TestTeam, new_code, password_of, request_key, request_new_password, sign_up, use_code, with_key,
 }
 import ./main { with_server }
 import ./model { pick }
-import ./storing { Archive, Sample }
 
 with scenarios
 

@@ -3,12 +3,9 @@
 import json { Json }
 import random { Rng }
 import server/scenarios
+import ./helpers/archives { Archive, ask, get, set_list, start_archive }
 import ./main { with_server }
 import ./model { Kept, fill, pick, report_on }
-import ./searching { get }
-import ./setting { set_list }
-import ./storing { Archive, start_archive }
-import ./verdicts { ask }
 
 with scenarios
 

@@ -1,32 +1,23 @@
 import tasks
 import server/scenarios { Reply, anonymous }
+import ./helpers/archives {
+  Archive, Sample, ann_and_bob, ask, names_parameter, nine, p99_threshold, p99_with, set_list,
+  start_archive, summary, with_baselines, worst,
+}
 import ./helpers/people { sign_up }
-import ./leaving { ann_and_bob }
 import ./main { with_server }
-import ./setting { names_parameter, p99_threshold, p99_with, set_list }
-import ./storing { Archive, Sample, start_archive }
 
 with scenarios
-
-// 2027-01-07T09:00:00Z, as a Sample's minute.
-pub const nine = 6 * 1_440 + 540
 
 fn sample(metric: Str, figure: Str, value: F64, minute: Int) -> Sample {
   Sample { metric, minute, figures: json.object().put(figure, value).finish() }
 }
 
-fn with_baselines(name: Str, thresholds: [Str]) -> Archive {
-  archive = start_archive(name)
-  baselines = [
-    sample("latency", "p99", 200.0, nine),
-    sample("errors", "rate", 0.0, nine),
-    sample("throughput", "rps", 100.0, nine),
-  ]
-
-  expect archive.store("v1", baselines).status() == 201
-  expect set_list(archive, thresholds).status() == 204
-  archive
-}
+const baselines: List<Sample> = [
+  sample("latency", "p99", 200.0, nine),
+  sample("errors", "rate", 0.0, nine),
+  sample("throughput", "rps", 100.0, nine),
+]
 
 // Stores canaries of v2, ten minutes apart, and returns their ids. The first ever is at 09:10.
 fn Archive.add_canaries(
@@ -43,31 +34,9 @@ fn Archive.add_canaries(
   json.parse(reply.body).at("ids").decode<List<Text>>()
 }
 
-// Asks as the team's pipeline.
-pub fn ask(archive: Archive, query: Str = "service=checkout&release=v2") -> Reply {
-  archive.pipeline.get("{archive.team.path}/verdict?{query}")
-}
-
-// Describes a verdict and each of its thresholds, leaving out the counts that are 0.
-pub fn summary(reply: Reply) -> Text {
-  expect reply.status() == 200
-  var text = reply.text_at("verdict")
-  for at in 0..reply.int_at("thresholds.size") {
-    text.add("; {reply.text_at("thresholds.{at}.status")}")
-    for name in ["within", "breached", "unpaired", "missing"] {
-      count = reply.int_at("thresholds.{at}.{name}")
-      if count != 0 { text.add(" {name} {count}") }
-    }
-  }
-
-  text
-}
-
-pub fn worst(reply: Reply) -> Text { reply.text_at("thresholds.0.worst") }
-
 test "a release passes until a canary breaches, and `since` leaves out earlier canaries" {
   with_server(() => {
-    archive = with_baselines("ann", [p99_threshold])
+    archive = with_baselines("ann", baselines)
     _ = archive.add_canaries([210.0, 220.0, 150.0])
     expect ask(archive).body
       == `{"service":"checkout","release":"v2","verdict":"pass","thresholds":[{"metric":"latency",`
@@ -96,7 +65,7 @@ test "a release passes until a canary breaches, and `since` leaves out earlier c
 
 test "a canary that can't be judged uses up what's tolerated, until its baseline arrives" {
   with_server(() => {
-    archive = with_baselines("ann", [p99_with(`"tolerated":1,"min_windows":2`)])
+    archive = with_baselines("ann", baselines, [p99_with(`"tolerated":1,"min_windows":2`)])
     ids = archive.add_canaries([200.0, 230.0])
     expect summary(ask(archive)) == "inconclusive; inconclusive within 1 breached 1"
     _ = archive.add_canaries([205.0], after: 2)
@@ -118,7 +87,7 @@ test "a canary that can't be judged uses up what's tolerated, until its baseline
 test "a breach exceeds every allowance, and any rise from zero exceeds a percentage" {
   with_server(() => {
     on_rate = `{"metric":"errors","figure":"rate","worse":"higher","allowed_percent":50}`
-    archive = with_baselines("ann", [on_rate])
+    archive = with_baselines("ann", baselines, [on_rate])
     _ = archive.add_canaries([0.0, 0.25], metric: "errors", figure: "rate")
     expect summary(ask(archive)) == "fail; fail within 1 breached 1"
     _ = set_list(archive, [on_rate.replace("}", `,"allowed_change":0.25}`)])
@@ -134,7 +103,7 @@ test "a breach exceeds every allowance, and any rise from zero exceeds a percent
 test "each threshold judges its own metric, and one that fails decides the verdict" {
   with_server(() => {
     on_rps = `{"metric":"throughput","figure":"rps","worse":"lower","allowed_change":5}`
-    archive = with_baselines("ann", [on_rps, p99_threshold])
+    archive = with_baselines("ann", baselines, [on_rps, p99_threshold])
     _ = archive.add_canaries([95.0, 140.0], metric: "throughput", figure: "rps")
     _ = archive.add_canaries([40.0], figure: "mean")
     before = ask(archive)
@@ -150,7 +119,7 @@ test "each threshold judges its own metric, and one that fails decides the verdi
 
 test "with no thresholds or no canaries it's inconclusive, whatever another team has" {
   with_server(() => {
-    ours = with_baselines("ann", [])
+    ours = with_baselines("ann", baselines, [])
     _ = ours.add_canaries([200.0])
     expect summary(ask(ours)) == "inconclusive"
 
@@ -182,7 +151,7 @@ test "with no thresholds or no canaries it's inconclusive, whatever another team
 test "a verdict is of one moment, while others set thresholds, store and delete" {
   set_time_limit(5m)
   with_server(() => {
-    archive = with_baselines("ann", [p99_threshold])
+    archive = with_baselines("ann", baselines)
     first = archive.add_canaries([200.0])[0]
 
     // The old thresholds with the new canaries would give `fail`, which was never true.
@@ -212,7 +181,7 @@ test "a verdict is of one moment, while others set thresholds, store and delete"
 test "whatever fails, a verdict is whole or isn't given" {
   set_time_limit(5m)
   with_server(() => {
-    archive = with_baselines("ann", [p99_threshold])
+    archive = with_baselines("ann", baselines)
     _ = archive.add_canaries([200.0, 900.0])
     reply = simulate(() => ask(archive))
     if reply.end is :status(200) { expect summary(reply) == "fail; fail within 1 breached 1" }
@@ -271,11 +240,9 @@ test "a request for a verdict names a parameter that's missing, malformed or unk
 
 // Returns the archive of a new team that has one baseline, one canary and one threshold.
 fn with_one_move(before: F64, after: F64, worse: Str, allowance: Str) -> Archive {
-  archive = start_archive("ann")
-  expect archive.store("v1", [sample("latency", "p99", before, nine)]).status() == 201
-  _ = archive.add_canaries([after])
   threshold = "\{\"metric\":\"latency\",\"figure\":\"p99\",\"worse\":\"{worse}\",{allowance}}"
-  expect set_list(archive, [threshold]).status() == 204
+  archive = with_baselines("ann", [sample("latency", "p99", before, nine)], [threshold])
+  _ = archive.add_canaries([after])
   archive
 }
 
