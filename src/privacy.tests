@@ -7,10 +7,12 @@ import server/two_worlds
 import ./helpers/archives {
   Archive, Sample, ask, get, p99_threshold, rename, set_list, start_archive,
 }
+import ./helpers/choices { pick }
 import ./helpers/people { grant, password_of }
+import ./helpers/plain_list { Kept }
+import ./helpers/plain_search { RandomSearch }
+import ./helpers/random_windows { fill, random_batch, send, with_ids }
 import ./main { with_server, with_settings }
-import ./model { Kept, fill, pick, random_batch, send, with_ids }
-import ./search_model { RandomSearch }
 
 with scenarios
 

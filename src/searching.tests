@@ -2,9 +2,9 @@ import random { Rng }
 import server/scenarios { Reply, anonymous, kill, start }
 import server/test_db
 import ./helpers/archives { Archive, Sample, get, start_archive }
+import ./helpers/choices { pick }
 import ./helpers/people { sign_up }
 import ./main { with_server }
-import ./model { pick }
 
 with scenarios
 

@@ -8,11 +8,11 @@ import server/db { Page }
 import server/scenarios { TestClient, as_user }
 import ./access { Role }
 import ./helpers/archives { Archive, Sample }
+import ./helpers/choices { pick }
 import ./helpers/people {
   TestTeam, new_code, password_of, request_key, request_new_password, sign_up, use_code, with_key,
 }
 import ./main { with_server }
-import ./model { pick }
 
 with scenarios
 

@@ -4,8 +4,10 @@ import json { Json }
 import random { Rng }
 import server/scenarios
 import ./helpers/archives { Archive, ask, get, set_list, start_archive }
+import ./helpers/choices { pick }
+import ./helpers/plain_list { Kept, report_on }
+import ./helpers/random_windows { fill }
 import ./main { with_server }
-import ./model { Kept, fill, pick, report_on }
 
 with scenarios
 
