@@ -1,8 +1,8 @@
-import json
 import server/access_test { Customer }
 import server/scenarios
 import server/test_db
 import ./helpers/archives { Archive, Sample, ask, get, p99_with, rename, set_list, start_archive }
+import ./helpers/pages { all_pages }
 import ./helpers/people { password_of, sign_up }
 import ./main { with_server }
 
@@ -102,13 +102,8 @@ fn all_replies(archive: Archive) -> List<Text> {
   for filter in ["", `service = "checkout"`, `not release = "v2"`, `service = "theirs"`] {
     bodies.push(get(archive, "/windows/count", filter).body)
     for path in ["/windows", "/comparisons"] {
-      var after = ""
-      loop {
-        reply = get(archive, path, filter, "-release,starts_at", "&limit=1&after={after}")
-        expect reply.status() == 200
-        bodies.push(copy reply.body)
-        after = json.parse(reply.body).at("next").opt_text() else break
-      }
+      pages = all_pages(archive, path, filter, "-release,starts_at", limit: 1)
+      bodies.append(pages.map(page => copy page.body))
     }
   }
 

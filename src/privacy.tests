@@ -8,6 +8,7 @@ import ./helpers/archives {
   Archive, Sample, ask, get, p99_threshold, rename, set_list, start_archive,
 }
 import ./helpers/choices { pick }
+import ./helpers/pages { all_pages }
 import ./helpers/people { grant, password_of }
 import ./helpers/plain_list { Kept }
 import ./helpers/plain_search { RandomSearch }
@@ -77,13 +78,7 @@ fn Archive.remove(self, id: Str) -> Reply { @team.owner.delete("{@team.path}/win
 fn search_replies(archive: Archive, search: RandomSearch) -> List<Text> {
   var replies: List<Text> = [whole(get(archive, "/windows/count", search.filter()))]
   for path in ["/windows", "/comparisons"] {
-    var after = ""
-    loop {
-      reply = get(archive, path, search.filter(), search.sort(), "&limit=8&after={after}")
-      expect reply.status() == 200
-      replies.push(whole(reply))
-      after = json.parse(reply.body).at("next").opt_text() else break
-    }
+    replies.append(all_pages(archive, path, search.filter(), search.sort(), limit: 8).map(whole))
   }
 
   replies

@@ -3,6 +3,7 @@ import server/scenarios { Reply, anonymous, kill, start }
 import server/test_db
 import ./helpers/archives { Archive, Sample, get, start_archive }
 import ./helpers/choices { pick }
+import ./helpers/pages { all_pages, items_in }
 import ./helpers/people { sign_up }
 import ./main { with_server }
 
@@ -10,14 +11,8 @@ with scenarios
 
 // Follows the pages, two windows at a time, and describes each window.
 fn found(archive: Archive, filter: Str, sort: Str = "") -> List<Text> {
-  var windows = List<Window>(), after = ""
-  loop {
-    reply = get(archive, "/windows", filter, sort, "&limit=2&after={after}")
-    page = json.decode<Page<Window>>(reply.body)
-    windows.extend(page.items)
-    after = page.next else break
-  }
-
+  windows =
+    all_pages(archive, "/windows", filter, sort, limit: 2).flat_map(page => items_in<Window>(page))
   expect get(archive, "/windows/count", filter).int_at("count") == windows.size
   windows.map(each => "{each.release} {each.metric}")
 }

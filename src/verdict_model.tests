@@ -3,8 +3,9 @@
 import json { Json }
 import random { Rng }
 import server/scenarios
-import ./helpers/archives { Archive, ask, get, set_list, start_archive }
+import ./helpers/archives { Archive, ask, set_list, start_archive }
 import ./helpers/choices { pick }
+import ./helpers/pages { all_pages, items_in }
 import ./helpers/plain_list { Kept, report_on }
 import ./helpers/random_windows { fill }
 import ./main { with_server }
@@ -120,19 +121,6 @@ fn set_rules(archive: Archive, service: Str, rules: [Rule]) {
 
 // ## The tests
 
-data Pairs is Json { items: List<Pair>, next: Text? }
-
-fn read_pairs(archive: Archive, filter: Str) -> List<Pair> {
-  var pairs = List<Pair>(), after = ""
-  loop {
-    page = json.decode<Pairs>(get(archive, "/comparisons", filter, more: "&after={after}").body)
-    pairs.extend(page.items)
-    after = page.next else break
-  }
-
-  pairs
-}
-
 // Asks about the release of one of `kept`, and returns the results that it expected and got.
 fn check_verdict(ours: Archive, theirs: Archive, kept: [Kept], edit rng: Rng) -> List<Result> {
   (service, release) = (pick(edit rng, kept).service, pick(edit rng, kept).release)
@@ -144,7 +132,7 @@ fn check_verdict(ours: Archive, theirs: Archive, kept: [Kept], edit rng: Rng) ->
     query.add("&since={since}")
   }
 
-  pairs = read_pairs(ours, filter)
+  pairs = all_pages(ours, "/comparisons", filter).flat_map(page => items_in<Pair>(page))
   for pair in pairs {
     expect pair.baseline == report_on(pair.canary, kept).baseline
   }
