@@ -27,6 +27,16 @@ test "a new password ends the old one and its sessions" {
   })
 }
 
+test "a change of password checks the current one before the new one" {
+  with_server(() => {
+    ann = sign_up("ann")
+    wrong = request_new_password(ann, "a-wrong-password", "x")
+    expect wrong.status() == 403 and wrong.text_at("error") == "bad_password"
+    weak = request_new_password(ann, password_of("ann"), "x")
+    expect weak.status() == 400 and weak.text_at("error") == "bad_password"
+  })
+}
+
 test "a guess at the password that has to wait doesn't hold up a logout" {
   with_server(() => {
     ann = sign_up("ann")

@@ -21,10 +21,6 @@ fn with_quota(windows: Int, scene: fn()) {
   with_settings(["MAX_WINDOWS_PER_TEAM={windows}"], scene)
 }
 
-fn Archive.with_retry_key(self, key: Str) -> Archive {
-  Archive { team: @team, pipeline: @pipeline.with_header("idempotency-key", key) }
-}
-
 // After the scene, this finds each route by itself, including any that's added later. It tries
 // every id and word of the scene in each, so keep the scene short.
 test "no route, refusal or reply to a store tells an outsider that a team has windows" {

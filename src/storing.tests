@@ -1,8 +1,8 @@
 import tasks
 import server/scenarios { Reply, TestClient }
 import server/test_db
-import ./helpers/archives { Archive, Sample, start_archive }
-import ./helpers/people { password_of, request_key, start_team, with_key }
+import ./helpers/archives { Archive, Sample, ask, get, nine, start_archive, summary }
+import ./helpers/people { new_pipeline, password_of, request_key, start_team, with_key }
 import ./main { with_server }
 
 with scenarios
@@ -65,6 +65,34 @@ test "whatever fails, a batch is stored whole, and a retry doesn't store it agai
     retry = archive.store("v1", samples)
     expect retry.status() == 201 and stored_count() == 2
     if first.end is :status(201) { expect retry.body == first.body }
+  })
+}
+
+test "a batch that's refused doesn't use up its idempotency key" {
+  with_server(() => {
+    archive = start_archive("ann")
+    expect archive.store("v1", [Sample { minute: nine }]).status() == 201
+    samples: List<Sample> = [10, 20, 0, 30, 20].map(minute => Sample { minute: nine + minute })
+    refusal = archive.with_retry_key("K").store("v1", samples)
+    expect refusal.status() == 409 and refusal.text_at("error") == "overlap"
+    expect refusal.text_at("message").starts_with("windows[2] ")
+    expect get(archive, "/windows/count").int_at("count") == 1
+
+    expect archive.with_retry_key("K").store("v1", samples[..2]).status() == 201
+    expect get(archive, "/windows/count").int_at("count") == 3
+  })
+}
+
+test "a retried batch is only recognized if the same key sends it" {
+  with_server(() => {
+    first = start_archive("ann").with_retry_key("K")
+    second = Archive { team: first.team, pipeline: new_pipeline(first.team) }.with_retry_key("K")
+    batch = [Sample { minute: nine }]
+    id = first.store("v1", batch).text_at("ids.0")
+    refusal = second.store("v1", batch)
+    expect refusal.status() == 409 and refusal.text_at("error") == "overlap"
+    retry = first.store("v1", batch)
+    expect retry.status() == 201 and retry.text_at("ids.0") == id
   })
 }
 
@@ -144,5 +172,23 @@ test "no name may have a control character, or a space at either end, even beyon
         expect archive.store("v{at}", [sample]).status() == status
       }
     }
+  })
+}
+
+test "a read may ask about a name that a write would refuse, unless the fault is in ASCII" {
+  with_server(() => {
+    archive = start_archive("ann")
+    stored = archive.store("v1", [Sample { minute: nine }], service: "x\u{a0}")
+    expect stored.status() == 400
+    expect stored.text_at("message")
+      == "service: must have no control characters, and no space at either end"
+    expect summary(ask(archive, "service=x%C2%A0&release=v1")) == "inconclusive"
+    list = archive.team.owner.get("{archive.team.path}/thresholds?service=x%C2%A0")
+    expect list.status() == 200 and list.json_at("thresholds") == "[]"
+
+    refusal = ask(archive, "service=%20x&release=v1")
+    expect refusal.status() == 400
+    expect refusal.text_at("message")
+      == "service: must have 1 to 200 bytes, with no control characters and no space at either end"
   })
 }

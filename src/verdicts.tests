@@ -1,7 +1,7 @@
 import tasks
 import server/scenarios { Reply, anonymous }
 import ./helpers/archives {
-  Archive, Sample, ann_and_bob, ask, names_parameter, nine, p99_threshold, p99_with, set_list,
+  Archive, Sample, ann_and_bob, ask, get, names_parameter, nine, p99_threshold, p99_with, set_list,
   start_archive, summary, with_baselines, worst,
 }
 import ./helpers/people { sign_up }
@@ -60,6 +60,18 @@ test "a release passes until a canary breaches, and `since` leaves out earlier c
     ] {
       expect summary(ask(archive, "service=checkout&release=v2&since={since}")) == wanted
     }
+  })
+}
+
+test "a canary with a mistyped future year counts in a later trial" {
+  with_server(() => {
+    archive = with_baselines("ann", [sample("latency", "p99", 100.0, nine)])
+    minute = (45 * 365 + 11) * 1_440 + 550
+    id = archive.store("v2", [Sample { ..sample("latency", "p99", 100.0, minute), kind: :canary }])
+      .text_at("ids.0")
+    expect get(archive, "/windows/{id}").text_at("starts_at") == "2072-01-01T09:10:00.000Z"
+    expect summary(ask(archive, "service=checkout&release=v2&since=2027-01-08T09:00:00Z"))
+      == "pass; pass within 1"
   })
 }
 

@@ -22,6 +22,10 @@ pub fn ann_and_bob() -> (Archive, Archive) {
   (ann, Archive { pipeline: new_pipeline(team), team })
 }
 
+pub fn Archive.with_retry_key(self, key: Str) -> Archive {
+  Archive { team: @team, pipeline: @pipeline.with_header("idempotency-key", key) }
+}
+
 // ## Writing windows
 
 // A window for a test to send, which starts `minute` minutes into 2027.
@@ -45,7 +49,7 @@ fn Sample.json(self) -> Text {
     """
 }
 
-fn batch_json(service: Str, release: Str, samples: [Sample]) -> Text {
+pub fn batch_json(service: Str, release: Str, samples: [Sample]) -> Text {
   windows = samples.map(sample => sample.json()).join(",")
   "\{\"service\":\"{service}\",\"release\":\"{release}\",\"windows\":[{windows}]}"
 }
