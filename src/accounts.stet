@@ -28,7 +28,7 @@ fn log_in(_: Anyone<NoLimit>, request: Request) -> Response {
 }
 
 fn log_out(caller: SignedIn<Text>, request: Request) -> Response {
-  turns.between_renames_by(caller.id, () => members.log_out(request, caller, accounts))
+  turns.run_ending_sessions(caller.id, () => members.log_out(request, caller, accounts))
 }
 
 // Ends all of the caller's sessions, and replies with a new one. Whoever knew the old password may
@@ -38,7 +38,7 @@ fn change_password(caller: SignedIn<Text>, request: Request) -> Response {
 
   // A guess may have to wait for a minute, and mustn't keep the person from logging out meanwhile.
   members.confirm_password(request, caller, current, accounts)
-  turns.between_renames_by(caller.id, () => {
+  turns.run_ending_sessions(caller.id, () => {
     members.new_password(request, caller, current, new, accounts, (edit tx, member) => {
       access.cancel_invitations_of_teams_owned_by(edit tx, caller)
       member.to_response()

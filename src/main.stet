@@ -11,6 +11,7 @@ import server/session
 import server/session_sql
 import ./access
 import ./accounts
+import ./body_limits
 import ./comparing
 import ./database
 import ./invitations
@@ -60,7 +61,7 @@ claim never uses access.Asker.windows except [verdicts.show_verdict]
 claim never uses access.Asker.threshold_lists except [verdicts.show_verdict]
 
 fn add_routes(edit router: http.Router<Text>) {
-  router.with(http.Options { max_body: 65_536 }, group => {
+  router.with(http.Options { max_body: body_limits.usual }, group => {
     accounts.add_routes(edit group)
     teams.add_routes(edit group)
     invitations.add_routes(edit group)
@@ -83,9 +84,7 @@ fn main() {
   host = settings.host("HOST") else "127.0.0.1"
   port = settings.port("PORT") else 8080
   window_quota = quota.from_settings()
-
-  // This is the most that any route takes, since src/turns.stet can't wait for a larger body.
-  http_config = http.Config { max_body: 2_000_000 }
+  http_config = http.Config { max_body: body_limits.largest }
 
   // Check the settings first, since a migration can't be undone.
   http_config.validate(host)
@@ -106,7 +105,7 @@ fn main() {
         access.sign_in,
         http.coded_errors,
         add_routes,
-        order: turns.InTurns { max_body: http_config.max_body },
+        order: turns.InTurns {},
       )
     }
   })

@@ -7,10 +7,11 @@ import server/verbs { Verbs }
 import ./access { Owner }
 import ./names { NewName }
 
-// A large rename takes seconds, so src/turns.stet knows it by this path.
-pub fn add_routes(edit router: http.Router<Text>) {
-  router.change("POST /teams/:team/releases/rename", rename_release)
-}
+// A large rename takes seconds, so src/turns.stet runs this route apart from its team's other
+// writes.
+pub const route = "POST /teams/:team/releases/rename"
+
+pub fn add_routes(edit router: http.Router<Text>) { router.change(route, rename_release) }
 
 data Rename is Json { service: NewName, from: NewName, to: NewName }
 data Renamed is Json { renamed: Int }

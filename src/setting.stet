@@ -4,13 +4,14 @@ import server/db { Tx }
 import server/http
 import server/verbs { Verbs }
 import ./access { Engineer, Owner }
+import ./body_limits
 import ./names { Name, NewName }
 import ./parameters { Understood }
 import ./threshold { Threshold, Thresholds }
 
 pub fn add_routes(edit router: http.Router<Text>) {
   // A full list of the longest names has to fit, even if they're escaped.
-  router.with(http.Options { max_body: 2_000_000 }, group => {
+  router.with(http.Options { max_body: body_limits.largest }, group => {
     group.change("PUT /teams/:team/thresholds", set_thresholds)
   })
 

@@ -8,13 +8,14 @@ import server/http { Created }
 import server/row_ids { Id }
 import server/verbs { Verbs }
 import ./access { Owner, Pipeline, Windows }
+import ./body_limits
 import ./names { NewName, is_tidy }
 import ./quota
 import ./traffic { Mix }
 import ./window { Figures, Kind, LengthSeconds, Start, Window }
 
 pub fn add_routes(edit router: http.Router<Text>) {
-  router.with(http.Options { caller_kinds: ["key"], max_body: 2_000_000 }, group => {
+  router.with(http.Options { caller_kinds: ["key"], max_body: body_limits.largest }, group => {
     group.change("POST /teams/:team/windows", store)
   })
 
