@@ -1,5 +1,7 @@
 // Who is calling, and which rows they may reach. A statement takes each table from this module, and
-// the library adds the team's condition, so a handler can't forget it.
+// the library adds the team's condition, so a handler can't forget it. This file admits callers,
+// and its parts give them their rows.
+part access/invitations, access/keys, access/teams, access/windows
 
 import error
 import json { Json }
@@ -77,7 +79,7 @@ fn admit_maybe_key(edit tx: Tx, by: SignedIn<Text>, team_id: Str, roles: [Role])
   admit_as(edit tx, by, team_id, roles) catch error.Error(refusal) {
     // A key that's in no team has been revoked since it signed in.
     if refusal.status == 404
-        and api_keys_sql.caller_key_id(by) is not none
+        and is_key(by.id)
         and tx.one<Text>("select id from {teams_of(by)}") is none {
       fail revoked_key()
     }
@@ -86,11 +88,9 @@ fn admit_maybe_key(edit tx: Tx, by: SignedIn<Text>, team_id: Str, roles: [Role])
   }
 }
 
-fn revoked_key() -> error.Error { error.new(401, "sign in to do this", code: "bad_key") }
-
 // Refuses them as the route would, but without waiting for anything. It admits nobody.
 pub fn refuse_outsider(caller_id: Str, team_id: Str) {
-  if caller_id.starts_with("key:") {
+  if is_key(caller_id) {
     team = owned.owner_by_row(Seats.whole(), "who", caller_id) else fail revoked_key()
     if team.id != team_id { fail error.not_found() }
   } else {
@@ -200,166 +200,4 @@ pub fn Owner.confirm<T: Owned>(
 
   members.confirm_caller(request, @caller, password, database.accounts)
   Confirmed { value }
-}
-
-// ## Teams and their people
-
-pub type Teams {}
-
-Teams is tables.OfTenant {
-  name = "team"
-  tenant_column = "id"
-}
-
-pub Teams is row_ids.Table {
-  fn column() -> row_ids.Column { Teams.whole().ids_in("id") }
-}
-
-// Makes the caller the owner of a new team, and returns the place for that team's own row.
-pub fn found_team(edit tx: Tx, founder: SignedIn<Text>) -> sql.Writable<Teams> {
-  Teams.writable(owned.create_tenant(edit tx, founder.owner(), Role.owner.name))
-}
-
-pub fn teams_of(person: SignedIn<Text>) -> sql.Rows<Teams> {
-  Teams.readable_in(Seats.tenants_of(person.owner()))
-}
-
-pub fn Pipeline.team_row(self) -> sql.Writable<Teams> { Teams.writable(@team) }
-pub fn Owner.team_row(self) -> sql.Writable<Teams> { Teams.writable(@team) }
-
-pub data Person is Json, Row { id: Text, name: Text, role: Role }
-
-pub fn Engineer.people(self) -> sql.Rows<Person> {
-  """
-    select account.id, account.name, st_seat.role
-    from {Seats.readable(@team)} join {members_sql.member_names()} account on account.id = st_seat.who
-    """
-}
-
-// Keys have seats in the team too, which this leaves out.
-fn Owner.seats(self) -> sql.Writable<Seats> {
-  Seats.writable(@team).where("role <> {Role.pipeline}")
-}
-
-pub data RoleChange { person: Text, role: PersonRole }
-
-pub fn Owner.set_role(self, change: Confirmed<RoleChange>) -> sql.Statement {
-  "update {@seats()} set role = {change.value.role} where who = {change.value.person}"
-}
-
-pub fn Owner.remove(self, person: Str) -> sql.Statement {
-  "delete from {@seats()} where who = {person}"
-}
-
-pub fn Owner.any_owner(self) -> sql.Statement<Text> {
-  "select who from {@seats()} where role = {Role.owner} limit 1"
-}
-
-pub fn Owner.pipeline_rights<T>(self, _: Confirmed<T>) -> api_keys_sql.Rights {
-  api_keys_sql.tenant_key_rights(@team, Role.pipeline.name, Role.all.map(role => role.name))
-}
-
-// A key's seat is named "key:" and its id. The library also knows who made each key, but doesn't
-// let a transaction ask.
-pub fn Owner.record_as_maker(self, key_id: Str) -> sql.Statement {
-  "update {Seats.writable(@team)} set maker = {@caller.id} where who = 'key:' || {key_id}"
-}
-
-pub fn ids_of_keys_made_by(team: owned.Tenant, person: Str) -> sql.Statement<Text> {
-  "select substr(who, length('key:') + 1) from {Seats.readable(team)} where maker = {person} order by who"
-}
-
-// ## Invitations
-
-pub type Invitations {}
-
-Invitations is tables.OfTenant {
-  name = "invitation"
-  tenant_column = "team"
-}
-
-pub fn Owner.invitations(self, _: Confirmed<PersonRole>) -> sql.Writable<Invitations> {
-  Invitations.writable(@team)
-}
-
-pub fn Owner.cancel_invitations(self) -> sql.Statement {
-  "delete from {Invitations.writable(@team)}"
-}
-
-// It's for a change of password, which has already waited for any invitation that the person was
-// making. So it needn't lock a team, or wait for one that's renaming.
-pub fn cancel_invitations_of_teams_owned_by(edit tx: Tx, person: SignedIn<Text>) {
-  ids = tx.all<Text>("""
-    select tenant from {Seats.rows_naming(person.owner())}
-    where role = {Role.owner}
-      and tenant in (select team from {Invitations.readable_in(Seats.tenants_of(person.owner()))})
-    order by tenant
-    """)
-  for id in ids {
-    team = error.found(owned.owner_by_row_in(edit tx, Teams.whole(), "id", id))
-    tx.execute("delete from {Invitations.writable(team)}")
-  }
-}
-
-// Spends the invitation that has this code, and gives the caller its role in its team. It mustn't
-// lock the team, since src/turns.stet can't tell from the path which team's rename it would wait
-// for. The invitation's row keeps it in order with other accepts, and with a cancellation.
-pub fn join_team(edit tx: Tx, person: SignedIn<Text>, code: Str) -> row_ids.Id<Teams> {
-  hash = sha256.sha256(code)
-  team = error.found(owned.owner_by_row_in(edit tx, Invitations.whole(), "code_hash", hash))
-  role = error.found(tx.execute_one<Role>("""
-    delete from {Invitations.writable(team)} where code_hash = {hash} and expires_at > now()
-    returning role
-    """))
-  _ = tx.execute_one<Role>("""
-    insert into {Seats.writable(team)} (who, role) values ({person.id}, {role})
-    on conflict (tenant, who) do nothing returning role
-    """)
-    else fail error.conflict("You're already in that team.", code: "already_in_team")
-  row_ids.Id<Teams>(copy team.id)
-}
-
-// ## Windows
-
-pub type Windows {}
-
-Windows is tables.OfTenant {
-  name = "metric_window"
-  tenant_column = "team"
-
-  // A window stays as it was stored, but for its release. `stet test` rejects a statement that
-  // would change anything else.
-  fixed = [
-    "id", "service", "metric", "kind", "starts_at", "ends_at", "length_seconds", "mix", "figures",
-  ]
-
-  // A list of thresholds is found by a name too, but clearing one leaves every window.
-  outlives = ["service", "release"]
-}
-
-pub Windows is row_ids.Table {
-  Key = uuid.Uuid
-  fn column() -> row_ids.Column { Windows.whole().ids_in("id") }
-}
-
-pub fn Pipeline.windows(self) -> sql.Writable<Windows> { Windows.writable(@team) }
-pub fn Engineer.windows(self) -> sql.Rows<Windows> { Windows.readable(@team) }
-pub fn Asker.windows(self) -> sql.Rows<Windows> { Windows.readable(@team) }
-pub fn Owner.windows(self) -> sql.Writable<Windows> { Windows.writable(@team) }
-
-// ## Thresholds
-
-pub type ThresholdLists {}
-
-ThresholdLists is tables.OfTenant {
-  name = "threshold_list"
-  tenant_column = "team"
-}
-
-pub fn Engineer.threshold_lists(self) -> sql.Rows<ThresholdLists> { ThresholdLists.readable(@team) }
-
-pub fn Asker.threshold_lists(self) -> sql.Rows<ThresholdLists> { ThresholdLists.readable(@team) }
-
-pub fn Owner.threshold_lists(self) -> sql.Writable<ThresholdLists> {
-  ThresholdLists.writable(@team)
 }

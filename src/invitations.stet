@@ -50,7 +50,3 @@ data Joined is Json { team: Id<Teams> }
 fn accept(person: SignedIn<Text>, edit tx: Tx, invitation: Invitation) -> Joined {
   Joined { team: access.join_team(edit tx, person, invitation.code) }
 }
-
-// Call this when anyone's access changes, so that they can't get it back with a code that they
-// kept. Call it before changing their seat, since an accept locks its invitation and then the seat.
-pub fn cancel_all(owner: Owner, edit tx: Tx) { tx.execute(owner.cancel_invitations()) }

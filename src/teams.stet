@@ -11,7 +11,6 @@ import server/row
 import server/row_ids { Id }
 import server/verbs { Verbs }
 import ./access { Confirmed, Engineer, Owner, Person, PersonRole, RoleChange, Teams, UnlockedOwner }
-import ./invitations
 import ./pipeline_keys
 
 pub fn add_routes(edit router: http.Router<Text>) {
@@ -59,7 +58,7 @@ fn confirm_password(
 }
 
 fn set_role(owner: Owner, edit tx: Tx, change: Confirmed<RoleChange>) {
-  invitations.cancel_all(owner, edit tx)
+  owner.cancel_invitations(edit tx)
   tx.must_change(owner.set_role(change))
   check_has_owner(owner, edit tx)
 }
@@ -70,7 +69,7 @@ fn remove_person(unlocked: UnlockedOwner, edit tx: Tx, id: Str) {
 
   // They may have made another in the meantime.
   pipeline_keys.revoke_all_made_by(edit tx, owner.team, id)
-  invitations.cancel_all(owner, edit tx)
+  owner.cancel_invitations(edit tx)
   tx.must_change(owner.remove(id))
   check_has_owner(owner, edit tx)
 }
