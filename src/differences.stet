@@ -1,12 +1,12 @@
 // How a canary's figures differ from its baseline's.
 import json { Json }
-import ./names { Name }
+import ./names { LooseName }
 import ./window { Figure, Figures }
 
 // `change` is the canary's figure minus the baseline's, and `percent` is that as a share of the
 // baseline's size. Each is none if it can't be worked out.
 pub data Difference {
-  figure: Name,
+  figure: LooseName,
   baseline: Figure?,
   canary: Figure?,
   change: F64?,
@@ -17,7 +17,7 @@ pub Difference is Json { writes_null = true }
 
 // Returns a difference for each figure that either window has, in order of name.
 pub fn between(baseline: Figures, canary: Figures) -> List<Difference> {
-  claim every name: Name {
+  claim every name: LooseName {
     result.any(each => each.figure == name) == (baseline.has(name) or canary.has(name))
   }
 
@@ -62,8 +62,8 @@ spec fn percent_change(before: F64, after: F64) -> F64? {
   if before == 0.0 or not percent.is_finite() { none } else { percent }
 }
 
-fn names_in_either(baseline: Figures, canary: Figures) -> List<Name> {
-  claim every name: Name { result.has(name) == (baseline.has(name) or canary.has(name)) }
+fn names_in_either(baseline: Figures, canary: Figures) -> List<LooseName> {
+  claim every name: LooseName { result.has(name) == (baseline.has(name) or canary.has(name)) }
   claim every later in 0..result.size {
     every earlier in 0..later { result[earlier] < result[later] }
   }
@@ -76,7 +76,7 @@ fn names_in_either(baseline: Figures, canary: Figures) -> List<Name> {
   in_order
 }
 
-fn difference(figure: Name, baseline: Figure?, canary: Figure?) -> Difference {
+fn difference(figure: LooseName, baseline: Figure?, canary: Figure?) -> Difference {
   claim points_the_right_way(result)
   claim if baseline is some(before) and canary is some(after) {
     identical(result.percent, percent_change(before, after))

@@ -41,7 +41,7 @@ fn exceeds(threshold: Threshold, change: F64, percent: F64?) -> Bool {
 // Figures are rounded to binary, so a move of exactly the allowance can come out a little over it.
 fn is_over(amount: F64, allowance: Allowance) -> Bool { amount - allowance > allowance / 1e9 }
 
-// The ticket's rule, which only the claims use.
+// How README.md says that a canary is counted, with rule 15 of NOTES.md. Only the claims use it.
 spec fn is_outcome(found: Outcome, threshold: Threshold, comparison: Comparison) -> Bool {
   if comparison.status == :unpaired { return found is :unpaired }
   shown = comparison.differences.first_where(each => each.figure == threshold.figure)

@@ -19,9 +19,9 @@ import ./pipeline_keys
 import ./quota
 import ./renaming
 import ./searching
-import ./setting
 import ./storing
 import ./teams
+import ./threshold_lists
 import ./turns
 import ./verdicts
 
@@ -70,7 +70,7 @@ fn add_routes(edit router: http.Router<Text>) {
     renaming.add_routes(edit group)
     searching.add_routes(edit group)
     comparing.add_routes(edit group)
-    setting.add_routes(edit group)
+    threshold_lists.add_routes(edit group)
     verdicts.add_routes(edit group)
   })
 

@@ -3,10 +3,10 @@ import error
 import json
 import time
 import server/http
-import ./names { Name }
+import ./names { LooseName }
 import ./parameters
 
-pub data Question { service: Name, release: Name, since: Moment? }
+pub data Question { service: LooseName, release: LooseName, since: Moment? }
 
 pub Question is parameters.Listed {
   names = ["service", "release", "since"]
@@ -27,11 +27,11 @@ pub Question is http.Input {
   }
 }
 
-fn name_in(request: http.Request, parameter: Str) -> Name {
+fn name_in(request: http.Request, parameter: Str) -> LooseName {
   text = error.check_field(parameter, parameters.value(request, parameter), "is needed")
 
-  // Unlike `Name.of`, a decoder says why it refused, in the type's own words.
-  json.decode<Name>(json.quote(text)) catch e {
+  // Unlike `LooseName.of`, a decoder says why it refused, in the type's own words.
+  json.decode<LooseName>(json.quote(text)) catch e {
     fail error.with_field(error.new_with_cause(400, e.reason_as_sentence(), :invalid), parameter)
   }
 }

@@ -5,7 +5,7 @@ import server/db { Tx }
 import server/http
 import server/verbs { Verbs }
 import ./access { Owner }
-import ./names { NewName }
+import ./strict_names { StrictName }
 
 // A large rename takes seconds, so src/turns.stet runs this route apart from its team's other
 // writes.
@@ -13,7 +13,7 @@ pub const route = "POST /teams/:team/releases/rename"
 
 pub fn add_routes(edit router: http.Router<Text>) { router.change(route, rename_release) }
 
-data Rename is Json { service: NewName, from: NewName, to: NewName }
+data Rename is Json { service: StrictName, from: StrictName, to: StrictName }
 data Renamed is Json { renamed: Int }
 
 // The team is locked, so a batch is stored wholly before this or wholly after it.

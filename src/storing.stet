@@ -9,8 +9,8 @@ import server/row_ids { Id }
 import server/verbs { Verbs }
 import ./access { Owner, Pipeline, Windows }
 import ./body_limits
-import ./names { NewName, is_tidy }
 import ./quota
+import ./strict_names { StrictFigures, StrictMix, StrictName }
 import ./traffic { Mix }
 import ./window { Figures, Kind, LengthSeconds, Start, Window }
 
@@ -22,26 +22,18 @@ pub fn add_routes(edit router: http.Router<Text>) {
   router.change("DELETE /teams/:team/windows/:id", delete_window)
 }
 
-type NewMix = Mix
-  where it.classes().all(is_tidy),
-    "must have no control characters in a name, and no space at either end"
-
-type NewFigures = Figures
-  where it.keys().all(is_tidy),
-    "must have no control characters in a name, and no space at either end"
-
 data NewWindow is Json {
-  metric: NewName,
+  metric: StrictName,
   kind: Kind,
   starts_at: Start,
   length_seconds: LengthSeconds,
-  mix: NewMix,
-  figures: NewFigures,
+  mix: StrictMix,
+  figures: StrictFigures,
 }
 
 type NewWindows = List<NewWindow> where 1 <= it.size <= 1_000, "must have 1 to 1,000 windows"
 
-data Batch is Json { service: NewName, release: NewName, windows: NewWindows }
+data Batch is Json { service: StrictName, release: StrictName, windows: NewWindows }
 
 // The ids are in the order of the batch's windows.
 data Stored is Json { ids: List<Id<Windows>> }

@@ -1,6 +1,6 @@
 // How much worse than its baseline a team lets one figure of a canary get.
 import json { Json }
-import ./names { NewName }
+import ./strict_names { StrictName }
 
 pub type Direction = higher | lower
 pub Direction is Json
@@ -10,8 +10,8 @@ pub type Tolerated = Int where 0 <= it <= 1_000_000
 pub type MinWindows = Int where 1 <= it <= 1_000_000
 
 pub data Threshold {
-  metric: NewName,
-  figure: NewName,
+  metric: StrictName,
+  figure: StrictName,
   worse: Direction,
   allowed_change: Allowance? = none,
   allowed_percent: Allowance? = none,

@@ -1,6 +1,6 @@
 // A traffic mix: the percentage of a window's requests that were in each class.
 import json { Json }
-import ./names { Name }
+import ./names { LooseName }
 
 pub type Percent = Decimal(2) where 0 <= it <= 100
 
@@ -8,13 +8,13 @@ const max_classes = 100
 
 // A class with no traffic isn't kept, so two mixes are equal exactly when each class has the same
 // share in both.
-pub type Mix { shares: Map<Name, Percent> }
+pub type Mix { shares: Map<LooseName, Percent> }
 
-pub fn Mix.of(given: Map<Name, Percent>) -> Mix? {
+pub fn Mix.of(given: Map<LooseName, Percent>) -> Mix? {
   claim (result is not none)
     == (given.size <= 100 and given.values().sum(share => share.units) == 10_000)
   claim if result is some(mix) {
-    every class: Name {
+    every class: LooseName {
       mix.shares.get(class) == if given.get(class) == some(0) { none } else { given.get(class) }
     }
   }
@@ -25,14 +25,14 @@ pub fn Mix.of(given: Map<Name, Percent>) -> Mix? {
   Mix { shares }
 }
 
-pub fn Mix.classes(self) -> List<Name> { @shares.keys() }
+pub fn Mix.classes(self) -> List<LooseName> { @shares.keys() }
 
 // The classes are written in order, so equal mixes have the same JSON. The database finds a
 // baseline by that text.
 pub Mix is StandIn {
   rejection = "must have up to 100 classes, whose percentages add up to 100"
 
-  fn stand_in(self) -> Map<Name, Percent> {
+  fn stand_in(self) -> Map<LooseName, Percent> {
     claim result == @shares
     claim result.entry_list().strictly_sorted((a, b) => a.key < b.key)
 
@@ -42,7 +42,7 @@ pub Mix is StandIn {
     )
   }
 
-  fn from_stand_in(take given: Map<Name, Percent>) -> Mix? {
+  fn from_stand_in(take given: Map<LooseName, Percent>) -> Mix? {
     claim identical(result, Mix.of(old given))
 
     Mix.of(given)

@@ -14,7 +14,7 @@ test rewritten {
 
 // Gives quarters of the traffic to the classes with these numbers, and names a class with none.
 fn mix_of(quarters: [Class; 4], idle: Class) -> Mix {
-  var given = Map<Name, Percent>()
+  var given = Map<LooseName, Percent>()
   given[idle.name] = 0
   for class in quarters { given[class.name] = (given.get(class.name) else 0) + 25 }
   Mix.of(given) else panic("four quarters make a whole")

@@ -1,4 +1,4 @@
-// Checks verdicts against the ticket's words, applied to the comparisons that an engineer can read.
+// Checks verdicts against README.md's words, applied to the comparisons that an engineer can read.
 // The rules here call nothing of the server's, and share none of its types.
 import json { Json }
 import random { Rng }

@@ -8,7 +8,7 @@ import server/verbs { Verbs }
 import ./access { Asker }
 import ./evidence { tally_canaries }
 import ./judging { Counts, Status, Tally }
-import ./names { Name }
+import ./names { LooseName }
 import ./parameters { Understood }
 import ./question { Question }
 import ./threshold { Threshold }
@@ -24,7 +24,12 @@ pub fn add_routes(edit router: http.Router<Text>) {
 data Judged { threshold: Flat<Threshold>, status: Status, counts: Flat<Counts>, worst: Uuid? }
 Judged is Json { writes_null = true }
 
-data Verdict is Json { service: Name, release: Name, verdict: Status, thresholds: List<Judged> }
+data Verdict is Json {
+  service: LooseName,
+  release: LooseName,
+  verdict: Status,
+  thresholds: List<Judged>,
+}
 
 pub fn show_verdict(asker: Asker, _: Understood<Question>, question: Question) -> Verdict {
   tallies = turns.run_verdict(asker.team, () => {

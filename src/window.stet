@@ -2,7 +2,7 @@
 import json { AsText, Json }
 import sql { Row }
 import uuid { Uuid }
-import ./names { Name }
+import ./names { LooseName }
 import ./traffic { Mix }
 
 pub type Kind = baseline | canary
@@ -17,7 +17,7 @@ pub type LengthSeconds = Int where 1 <= it <= 366 * 86_400
 
 // The difference between two of these can't overflow.
 pub type Figure = F64 where -1e100 <= it <= 1e100, "must be between -1e100 and 1e100"
-pub type Figures = Map<Name, Figure> where 1 <= it.size <= 100, "must have 1 to 100 figures"
+pub type Figures = Map<LooseName, Figure> where 1 <= it.size <= 100, "must have 1 to 100 figures"
 
 // It includes the moment `starts_at`, and not `ends_at`.
 pub data Window is Json, Row {

@@ -5,8 +5,9 @@ import server/http
 import server/verbs { Verbs }
 import ./access { Engineer, Owner }
 import ./body_limits
-import ./names { Name, NewName }
+import ./names { LooseName }
 import ./parameters { Understood }
+import ./strict_names { StrictName }
 import ./threshold { Threshold, Thresholds }
 
 pub fn add_routes(edit router: http.Router<Text>) {
@@ -18,7 +19,7 @@ pub fn add_routes(edit router: http.Router<Text>) {
   router.query("GET /teams/:team/thresholds", show_thresholds)
 }
 
-data NewList is Json { service: NewName, thresholds: Thresholds }
+data NewList is Json { service: StrictName, thresholds: Thresholds }
 
 fn set_thresholds(owner: Owner, edit tx: Tx, new: NewList) {
   lists = owner.threshold_lists()
@@ -29,14 +30,14 @@ fn set_thresholds(owner: Owner, edit tx: Tx, new: NewList) {
   )
 }
 
-data OfService is http.Query { service: Name }
+data OfService is http.Query { service: LooseName }
 
 OfService is parameters.Listed {
   names = ["service"]
   refusal = "isn't a parameter of a request for thresholds, which takes only service"
 }
 
-data ShownList is Json { service: Name, thresholds: List<Threshold> }
+data ShownList is Json { service: LooseName, thresholds: List<Threshold> }
 
 fn show_thresholds(
   engineer: Engineer,
