@@ -6,12 +6,8 @@ import sys
 import time
 
 sys.path.append(str(pathlib.Path(__file__).parent.parent / "test"))
-from client import PORT, Team, call, send, sql, start, window
+from client import PORT, Team, batch_of_20_metrics, call, send, sql, start, window
 from waiting import are_all_waiting
-
-
-def batch(number):
-    return [window(50 * number + i // 20, metric=f"metric {i % 20}") for i in range(1000)]
 
 
 def within(seconds, what, request):
@@ -27,19 +23,20 @@ def backfill(team):
     """Postgres has statistics on checkout, and none on cart."""
     sql("alter table metric_window set (autovacuum_enabled = false)")
     for number in range(600):
-        assert team.store(f"v{number // 60}", batch(number))[0] == 201
+        assert team.store(f"v{number // 60}", batch_of_20_metrics(number))[0] == 201
     sql("analyze metric_window")
     for number in range(50):
-        assert team.store("first", batch(number), "cart")[0] == 201
+        assert team.store("first", batch_of_20_metrics(number), "cart")[0] == 201
 
 
 def repeated_batches(team):
-    for position, windows in [(0, batch(49)), (999, batch(50)[:999] + batch(49)[:1])]:
+    stored, new = batch_of_20_metrics(49), batch_of_20_metrics(50)
+    for position, windows in [(0, stored), (999, new[:999] + stored[:1])]:
         status, reply = within(2, f"an overlap at {position}", lambda: team.store("first", windows, "cart"))
         assert status == 409 and reply["message"].startswith(f"windows[{position}] "), reply
         assert within(2, "the next store", lambda: team.store("v10", [window(position)]))[0] == 201
     assert team.get("/windows/count", filter='service = "cart"')[1] == {"count": 50_000}
-    assert within(2, "a batch that fits", lambda: team.store("second", batch(0), "cart"))[0] == 201
+    assert within(2, "a batch that fits", lambda: team.store("second", batch_of_20_metrics(0), "cart"))[0] == 201
 
 
 def rename_beside(team, other):

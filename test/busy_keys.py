@@ -5,17 +5,9 @@ import concurrent.futures
 import itertools
 import time
 
-from client import PASSWORD, PORT, Team, call, send, sql, start, wait_for_no_connections, window
+from client import PORT, Team, call, join, send, sql, start, wait_for_no_connections, window
 
 MANY = 40
-
-
-def add_owner(team, name):
-    person = call(None, "POST", "/join", {"name": name, "password": PASSWORD})[1]
-    grant = {"role": "owner", "password": PASSWORD}
-    invitation = call(team.owner, "POST", f"{team.path}/invitations", grant)[1]
-    assert call(person["token"], "POST", "/invitations/accept", invitation)[0] == 200
-    return person
 
 
 def store_until_refused(team, key, release, deadline):
@@ -28,10 +20,6 @@ def store_until_refused(team, key, release, deadline):
             assert status == 401, reply  # Its code depends on how far the request had got.
             assert call(key["key"], "POST", f"{team.path}/windows", batch)[1]["error"] == "bad_key"
             return stored
-
-
-def add_key(team, token):
-    return call(token, "POST", f"{team.path}/keys", {"label": "deploys", "password": PASSWORD})[1]
 
 
 def delete_while_busy(team, path, keys):
@@ -51,13 +39,14 @@ def delete_while_busy(team, path, keys):
 
 
 def remove_person(team, name):
-    person = add_owner(team, name)
-    keys = [add_key(team, person["token"]) for _ in range(MANY)]
+    person = join(name)
+    team.add_person(person["token"], "owner")
+    keys = [team.add_key(person["token"]) for _ in range(MANY)]
     delete_while_busy(team, f"/people/{person['id']}", keys)
 
 
 def revoke_one_key(team):
-    key = add_key(team, team.owner)
+    key = team.add_key()
     delete_while_busy(team, f"/keys/{key['id']}", [key] * MANY)
 
 

@@ -63,6 +63,10 @@ def window(minute, kind="baseline", **fields):
     }
 
 
+def batch_of_20_metrics(number):
+    return [window(50 * number + i // 20, metric=f"metric {i % 20}") for i in range(1000)]
+
+
 def long_name(number):
     """Returns a name of the greatest length, which doesn't compress."""
     return f"{number:04}" + os.urandom(98).hex()
@@ -72,13 +76,31 @@ def threshold(**fields):
     return {"metric": "latency", "figure": "mean", "worse": "higher", "allowed_percent": 10, **fields}
 
 
+def join(name):
+    """Returns the new account, which has an `id` and a `token`."""
+    return call(None, "POST", "/join", {"name": name, "password": PASSWORD})[1]
+
+
 class Team:
+    """`owner` is the token of its first owner, and `key` is a key that they made."""
+
     def __init__(self, name):
         self.name = name
-        self.owner = call(None, "POST", "/join", {"name": name, "password": PASSWORD})[1]["token"]
+        self.owner = join(name)["token"]
         self.path = "/teams/" + call(self.owner, "POST", "/teams", {"name": name})[1]["id"]
-        new_key = {"label": "deploys", "password": PASSWORD}
-        self.key = call(self.owner, "POST", f"{self.path}/keys", new_key)[1]["key"]
+        self.key = self.add_key()["key"]
+
+    def add_key(self, maker=None):
+        """Returns its `id` and the `key` itself. `maker` is an owner's token."""
+        body = {"label": "deploys", "password": PASSWORD}
+        return call(maker or self.owner, "POST", f"{self.path}/keys", body)[1]
+
+    def invite(self, role):
+        """Returns the body that accepts the invitation."""
+        return call(self.owner, "POST", f"{self.path}/invitations", {"role": role, "password": PASSWORD})[1]
+
+    def add_person(self, token, role):
+        assert call(token, "POST", "/invitations/accept", self.invite(role))[0] == 200
 
     def store(self, release, windows, service="checkout", port=PORT):
         batch = {"service": service, "release": release, "windows": windows}

@@ -14,10 +14,9 @@ import threading
 import time
 
 from client import PASSWORD, PORT, Team, call, headers_for, send, sql, start, threshold, window
-from waiting import RUNNING, are_all_waiting, holding
+from waiting import LOCKED_OUT, are_all_waiting, holding, let_them_start
 
 MANY = 20  # The server has 16 connections to the database.
-LOCKED_OUT = RUNNING + "and wait_event_type = 'Lock'"
 RENAME = {"service": "checkout", "from": "HEAD", "to": "v2"}
 numbers = itertools.count()
 
@@ -31,7 +30,7 @@ def other_team_of(team):
     other = copy.copy(team)
     other.owner = call(None, "POST", "/login", {"name": team.name, "password": PASSWORD})[1]["token"]
     other.path = "/teams/" + call(other.owner, "POST", "/teams", {"name": "other"})[1]["id"]
-    other.key = add_key(other)["key"]
+    other.key = other.add_key()["key"]
     return other
 
 
@@ -64,18 +63,6 @@ class Upload:
     def finish(self):
         self.connection.send(self.rest)
         return self.connection
-
-
-def add_key(team):
-    return call(team.owner, "POST", f"{team.path}/keys", {"label": "spare", "password": PASSWORD})[1]
-
-
-def invite(team):
-    return call(team.owner, "POST", f"{team.path}/invitations", {"role": "owner", "password": PASSWORD})[1]
-
-
-def add_owner(team, token):
-    assert call(token, "POST", "/invitations/accept", invite(team))[0] == 200
 
 
 def check_is_answered(team):
@@ -118,22 +105,48 @@ def request_for(route, caller, team):
 
 
 @contextlib.contextmanager
-def renaming(team, just_before=lambda: None):
-    """The team's owner is renaming throughout the block, under the idempotency key K."""
-    [id] = team.store("HEAD", [window(next(numbers))])[1]["ids"]
+def renaming(team, just_before=lambda: None, idempotency_key="K"):
+    """The team's owner is renaming throughout the block. It's given the id of the one window, at minute 0."""
+    [id] = team.store("HEAD", [window(0)])[1]["ids"]
     with holding(f"update metric_window set release = release where id = '{id}'"):
         just_before()
-        rename = send(team.owner, "POST", f"{team.path}/releases/rename", RENAME, idempotency_key="K")
+        rename = send(team.owner, "POST", f"{team.path}/releases/rename", RENAME, idempotency_key=idempotency_key)
         while sql(LOCKED_OUT + "and query like '%set release%'") == "0":
             time.sleep(0.02)
-        yield
+        yield id
         assert are_all_waiting([rename])
     assert rename.getresponse().status == 200
 
 
+def own_writes_wait_outside_the_database():
+    """A team's writes wait for its rename without taking the connections that other teams need."""
+    a, b, count = new_team(), new_team(), 2 * MANY
+    batches = [{"service": "checkout", "release": "v2", "windows": [window(minute)]} for minute in range(count)]
+    with renaming(a, idempotency_key=None) as id:
+        stuck = [send(a.key, "POST", f"{a.path}/windows", batch) for batch in batches]
+        stuck += [send(a.owner, "POST", f"{a.path}/releases/rename", RENAME) for _ in range(count)]
+        let_them_start()
+        assert sql(LOCKED_OUT) == "1"
+        check_is_answered(b)
+        assert a.get(f"/windows/{id}")[1]["release"] == "HEAD"
+        assert are_all_waiting(stuck)
+    statuses = [each.getresponse().status for each in stuck]
+    assert statuses == [409] + [201] * (count - 1) + [404] * count, statuses
+
+
+def slow_upload_of_a_rename():
+    """A rename only holds up the team's writes once all of it has arrived."""
+    team = new_team()
+    upload = Upload(team.owner, "POST", f"{team.path}/releases/rename", RENAME)
+    time.sleep(0.5)
+    assert status_at_once(send_store(team)) == 201
+    assert are_all_waiting([upload.connection])
+    upload.connection.close()
+
+
 def outsider_who_is_renaming():
     a, b = new_team(), new_team()
-    spare = add_key(b)
+    spare = b.add_key()
     with renaming(a):
         renames = [send(a.owner, "POST", f"{b.path}/releases/rename", RENAME, idempotency_key="K") for _ in range(3)]
         time.sleep(0.2)
@@ -157,7 +170,7 @@ def outsiders_never_wait():
 def repeats_hold_up_nobody():
     """A request under the rename's key may wait to see how that ends, but even its own team mustn't."""
     a, b = new_team(), new_team()
-    add_owner(b, a.owner)
+    b.add_person(a.owner, "owner")
     routes = ["POST /teams", "POST /invitations/accept"] + TEAM_WRITES
     routes.remove("POST /teams/:team/windows")  # That's for keys, whose idempotency keys are their own.
     with renaming(a):
@@ -194,7 +207,7 @@ def batches_that_were_on_their_way():
 
 def one_code_sent_many_times():
     a, b, newcomer = new_team(), new_team(), new_team().owner
-    code = invite(a)
+    code = a.invite("owner")
     with renaming(a):
         sent = [send(newcomer, "POST", "/invitations/accept", code) for _ in range(16)]
         time.sleep(0.3)
@@ -269,11 +282,11 @@ def rename_gets_a_turn_among_busy_pipelines():
 def changes_to_people_who_share_a_team():
     """Neither another team of the renaming owner's, nor another owner of the renaming team, waits."""
     a, b, c = new_team(), new_team(), new_team()
-    add_owner(b, a.owner)
-    add_owner(a, c.owner)
+    b.add_person(a.owner, "owner")
+    a.add_person(c.owner, "owner")
     [person] = [f"{b.path}/people/{each['id']}" for each in b.all("/people") if each["name"] == a.name]
-    keys = [call(a.owner, "POST", f"{b.path}/keys", WRITES["POST /teams/:team/keys"])[1] for _ in range(2)]
-    code = invite(a)
+    keys = [b.add_key(a.owner) for _ in range(2)]
+    code = a.invite("owner")
     with renaming(a):
         assert status_at_once(send(b.owner, "DELETE", f"{b.path}/keys/{keys[0]['id']}")) == 204
         assert status_at_once(send(b.owner, "PUT", person, {"role": "engineer", "password": PASSWORD})) == 204
@@ -285,6 +298,8 @@ def changes_to_people_who_share_a_team():
 check_that_no_write_is_left_out()
 server = start(PORT)
 try:
+    own_writes_wait_outside_the_database()
+    slow_upload_of_a_rename()
     outsider_who_is_renaming()
     outsiders_never_wait()
     repeats_hold_up_nobody()

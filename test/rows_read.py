@@ -5,7 +5,7 @@ import contextlib
 import itertools
 import random
 
-from client import PORT, Team, send, sql, start, threshold, wait_for_no_connections, window
+from client import PORT, Team, batch_of_20_metrics, send, sql, start, threshold, wait_for_no_connections, window
 
 ROWS_READ = """
     select seq_tup_read + (select sum(idx_tup_read) from pg_stat_user_indexes where relid = t.relid)
@@ -145,10 +145,6 @@ def verdict_in_an_archive_that_has_grown():
     assert verdict["thresholds"][0]["unpaired"] == 0, verdict
     rows = int(sql(ROWS_READ)) - before
     assert rows <= 4 * 2000, rows
-
-
-def batch_of_20_metrics(number):
-    return [window(50 * number + i // 20, metric=f"metric {i % 20}") for i in range(1000)]
 
 
 def archive_with_a_new_service():

@@ -10,6 +10,7 @@ RUNNING = """
     select count(*) from pg_stat_activity
     where datname = current_database() and state = 'active' and pid <> pg_backend_pid()
 """
+LOCKED_OUT = RUNNING + "and wait_event_type = 'Lock'"
 
 
 def let_them_start():
