@@ -35,7 +35,7 @@
 - The pipeline says which windows are baselines, window by window. Release names are never ranked by age, and an earlier canary is never used as a baseline. A baseline window of the canary's own release is passed over, so it may lie between the canary and its baseline.
 - Of two equally near baselines, the one whose release name sorts last by bytes wins, whichever arrived first.
 - Pairs are worked out on each read, so storing a nearer baseline, deleting one or renaming a release changes them. A baseline may be of any age, and may serve several canaries. A search's filter picks canaries, and never limits their baselines.
-- `percent` is the change as a share of the baseline's size, ignoring its sign. It's null if the baseline is zero, or so near it that the result overflows.
+- `percent` ignores the baseline's sign. It's null if the baseline is zero, or so near it that the result overflows.
 - Asking for the comparison of a baseline window gets 404 `not_a_canary`.
 
 ### Thresholds and verdicts
@@ -58,15 +58,14 @@
 - Each page is of one moment. So if a search filters or sorts by `release`, pages that are read on either side of a rename may miss or repeat its windows.
 - With `sort=figures` and large windows, the next page gets 400 if the previous page's last window was deleted.
 - A page of 100 of the very largest comparisons can get 500. A smaller `limit` avoids that.
-- The time that a search takes may hint that a service, release or metric is common in other teams, though not in which.
 
 ### People and keys
 - Anyone may start any number of teams. So the limits only stop accidents: each new team has a fresh quota, and slow searches from four accounts can hold up every team.
 - Someone outside a team gets 404 from its routes, without waiting for any rename, and someone whose role is too low gets 403. A key gets 401 on a route that's only for people, and so does a person on one that's only for keys.
-- Making a key, inviting someone and setting a role each take the caller's own `password`. A missing one gets 400 and a wrong one 403 `bad_password`, and neither changes anything. After five wrong guesses on any of those routes, there's one every 30 s, and the rest wait or get 429.
+- When an owner makes a key, invites someone or sets a role, a missing `password` gets 400 and a wrong one 403 `bad_password`, and neither changes anything. After five wrong guesses on any of those routes, there's one every 30 s, and the rest wait or get 429.
 - A change of password gets 403 `bad_password` if the current one is wrong, and otherwise 400 `bad_password` if the new one is too weak.
 - A key is shown once, and works until it's revoked, even if its maker's role changes. A removal revokes the person's keys for that team in the same step, whatever their role is by then. Those stay revoked if they rejoin, and the windows that the keys stored remain.
-- An invitation works once, for whoever has its code, within a week. A team's open invitations are all canceled when anyone is removed from it or has their role set, and when one of its owners changes their password.
+- An invitation works once, for whoever has its code, within a week. Removing anyone or setting their role cancels the team's open invitations.
 - A team always has an owner, so the last one can't leave or step down (409 `last_owner`). An engineer can't leave unless an owner removes them.
 
 ### Requests, and who waits
