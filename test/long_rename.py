@@ -93,7 +93,7 @@ TEAM_WRITES = [route for route in WRITES if ":team" in route]
 
 
 def check_that_no_write_is_left_out():
-    source = "".join(path.read_text() for path in pathlib.Path(__file__).parent.parent.glob("src/*.stet"))
+    source = "".join(path.read_text() for path in pathlib.Path(__file__).parent.parent.glob("src/**/*.stet"))
     assert set(re.findall(r'"((?:POST|PUT|PATCH|DELETE) /[^"]*)"', source)) == set(WRITES)
 
 
