@@ -1,5 +1,5 @@
 import tasks
-import server/scenarios { Reply, TestClient, anonymous, as_user, wait }
+import server/scenarios { as_user, wait }
 import ./helpers/people { password_of, request_new_password, sign_up, try_login }
 import ./main { with_server }
 

@@ -1,5 +1,5 @@
 import tasks
-import server/scenarios { Reply, TestClient, day, move_clock }
+import server/scenarios { day, move_clock }
 import ./helpers/people { TestTeam, new_code, sign_up, start_team, use_code }
 import ./main { with_server }
 

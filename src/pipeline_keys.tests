@@ -1,4 +1,4 @@
-import server/scenarios { Reply, TestClient, as_user }
+import server/scenarios
 import ./helpers/people { grant, password_of, request_key, start_team, with_key }
 import ./main { with_server }
 

@@ -1,5 +1,5 @@
 import tasks
-import server/scenarios { Reply, TestClient, anonymous }
+import server/scenarios { Reply, anonymous }
 import ./helpers/archives {
   Archive, Sample, ask, get, nine, rename, start_archive, summary, with_baselines, worst,
 }

@@ -1,5 +1,5 @@
 import tasks
-import server/scenarios { Reply, TestClient }
+import server/scenarios
 import server/test_db
 import ./helpers/archives { Archive, Sample, ask, get, nine, start_archive, summary }
 import ./helpers/people { new_pipeline, password_of, request_key, start_team, with_key }

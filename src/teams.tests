@@ -1,6 +1,5 @@
 import tasks
-import server/scenarios { Reply, TestClient, anonymous }
-import ./access { Role }
+import server/scenarios { anonymous }
 import ./helpers/people { grant, password_of, sign_up, start_team }
 import ./main { with_server }
 

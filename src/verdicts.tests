@@ -1,5 +1,5 @@
 import tasks
-import server/scenarios { Reply, anonymous }
+import server/scenarios { anonymous }
 import ./helpers/archives {
   Archive, Sample, ann_and_bob, ask, get, names_parameter, nine, p99_threshold, p99_with, set_list,
   start_archive, summary, with_baselines, worst,

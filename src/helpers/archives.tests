@@ -5,8 +5,6 @@ import server/scenarios { Reply, TestClient }
 import ../window { Kind }
 import ./people { TestTeam, new_pipeline, start_team }
 
-// ## Teams that have a pipeline
-
 // A team that has a pipeline.
 pub data Archive { team: TestTeam, pipeline: TestClient }
 
